@@ -9,3 +9,6 @@ pub const memory_size = 2048
 // The bus moves samples out of the capture memory a window at a time.
 pub const window_size = 40
 pub type Window = [i8; window_size]
+
+// The echo of the probe's own face arrives at this address.
+pub const face_address = 64
