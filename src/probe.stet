@@ -12,3 +12,23 @@ pub type Window = [i8; window_size]
 
 // The echo of the probe's own face arrives at this address.
 pub const face_address = 64
+
+pub type Address = Int where 0 <= it < memory_size
+pub type WindowStart = Int where 0 <= it <= memory_size - window_size
+
+pub const max_gain = 480
+pub type Gain = Int where 0 <= it <= max_gain  // tenths of a decibel
+
+// The amplifier's gain is `gain` at the address `anchor`, and rises by `slope` every 256 samples.
+pub data GainCurve { gain: Gain, anchor: Address = 0, slope: u16 = 0 }
+
+// The amplifier levels off at each end of its range.
+pub fn GainCurve.at(self, address: Address) -> Gain {
+  (@gain + ((Int(@slope) * (address - @anchor)) >> 8)).clamp(0, max_gain)
+}
+
+// A listening window, which includes `from` but not `to`.
+pub data Gate { from: Address, to: Address } where from < to
+
+// The sample in a gate that's furthest from zero, or the earliest such.
+pub data Peak { address: Address, level: i8 }
