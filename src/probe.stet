@@ -32,3 +32,7 @@ pub data Gate { from: Address, to: Address } where from < to
 
 // The sample in a gate that's furthest from zero, or the earliest such.
 pub data Peak { address: Address, level: i8 }
+
+// The scanner that carries the probe has 1,000 positions on each axis. They're counted from 1.
+pub type Position = Int where 1 <= it <= 1000
+pub data Spot { column: Position, row: Position }
