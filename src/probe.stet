@@ -1,5 +1,6 @@
 // The probe's datasheet: a 20 MHz transducer, an amplifier, a peak detector, and an 8-bit digitizer
 // that records each shot in a capture memory.
+import ./units { Microns }
 
 pub type Picoseconds = Int where 0 <= it <= memory_size * sample_ps
 
@@ -36,3 +37,25 @@ pub data Peak { address: Address, level: i8 }
 // The scanner that carries the probe has 1,000 positions on each axis. They're counted from 1.
 pub type Position = Int where 1 <= it <= 1000
 pub data Spot { column: Position, row: Position }
+
+// The calibration block has two bare, smooth steps, of the same alloy as the panel.
+pub table Step | thickness: Microns {
+  thin         | 1000
+  thick        | 5000
+}
+
+pub type Target = panel(Spot) | block(Step)
+
+pub port Probe {
+  place(target: Target)
+  set_gain(curve: GainCurve)
+  set_gate(gate: Gate)
+
+  // Sends a pulse and records it, with the gain and the gate as they're set now.
+  fire()
+
+  // These two are about the latest shot, which has to come after the latest `place`. The peak
+  // detector works as the samples arrive, so it costs nothing to read. A transfer is slow.
+  peak() readonly -> Peak
+  transfer(start: WindowStart) -> Window
+}
