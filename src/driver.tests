@@ -1,0 +1,51 @@
+import ./probe { Spot }
+import ./sim/acoustics { Site }
+import ./sim/bench { Bench }
+import ./sim/panel { Panel }
+
+fn sound_site(site: Site, seed: u32 = 1) -> Sounding {
+  with Probe = Bench.new(Panel.uniform(1, 1, site), seed) {
+    sound(:panel(Spot { column: 1, row: 1 }))
+  }
+}
+
+fn train_at(site: Site, seed: u32 = 1) -> Train {
+  :train(train) = sound_site(site, seed) else panic("this site has echoes")
+  train
+}
+
+fn Echo.level(self) -> Int { @samples.map(level => Int(level).abs()).max() else 0 }
+
+test "sound metal gives three intervals of its round trip" (seed: u32) {
+  intervals = train_at(Site { metal: 1580, paint: 120 }, seed).intervals
+  expect intervals.size == 3
+  expect intervals.all(interval => (interval - 502_000).abs() <= 500)
+}
+
+test "the gain rises with depth, so that fading echoes come out level" {
+  train = train_at(Site { metal: each(800, 1600, 5000), paint: 60, roughness: each(0, 15) })
+  expect train.curve.slope > 0
+  expect train.echoes.size == 4
+  expect train.echoes.all(echo => 60 <= echo.level() < 127)
+}
+
+test "a pitted back needs a steeper ramp" {
+  expect train_at(Site { metal: 1600, roughness: 30 }).curve.slope
+    > 2 * train_at(Site { metal: 1600 }).curve.slope
+}
+
+test "each way of losing the echoes is told apart" {
+  expect sound_site(Site { metal: 1600, paint: 120, contact: 0 }) is :poor_contact
+  expect sound_site(Site { metal: 1600, paint: 600 }) is :poor_contact
+  expect sound_site(Site { metal: 1600, paint: 300, roughness: 100 }) is :no_back_echo
+  expect sound_site(Site { metal: 8000, paint: 300 }) is :no_back_echo
+  expect sound_site(Site { metal: 400, paint: 120 }) is :too_close
+}
+
+test "four short windows are moved from sound metal, and none from a dry spot" {
+  for (contact, samples) in [(100, 160), (0, 0)] {
+    var bench = Bench.new(Panel.uniform(1, 1, Site { metal: 6000, contact }), 1)
+    _ = with Probe = edit bench { sound(:panel(Spot { column: 1, row: 1 })) }
+    expect bench.samples_moved == samples
+  }
+}
