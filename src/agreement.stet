@@ -1,10 +1,10 @@
 // Decides whether the intervals between a spot's echoes can be believed.
-import ./probe { Picoseconds }
+import ./probe { Interval }
 
 pub const tolerance_ps = 3000  // This is about 0.01 mm of aluminium.
 
 // True if two different intervals are within 3 ns of each other.
-pub spec fn two_agree(intervals: [Picoseconds]) -> Bool {
+pub spec fn two_agree(intervals: [Interval]) -> Bool {
   any second in 0..intervals.size {
     any first in 0..second { (intervals[first] - intervals[second]).abs() <= 3000 }
   }
@@ -12,7 +12,7 @@ pub spec fn two_agree(intervals: [Picoseconds]) -> Bool {
 
 // Returns the mean of the first two intervals that agree. Earlier echoes are stronger, so they're
 // timed better.
-pub fn agreed_interval(intervals: [Picoseconds]) -> Picoseconds? {
+pub fn agreed_interval(intervals: [Interval]) -> Interval? {
   claim (result is not none) == two_agree(intervals)
 
   // A stray interval never drags the answer away from the two that agree.

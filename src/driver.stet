@@ -5,8 +5,8 @@
 // around each is then moved out of the capture memory.
 import ./correlate { Lag, find_echo, max_lag, template_at }
 import ./probe {
-  Address, Gain, GainCurve, Gate, Peak, Picoseconds, Probe, Target, Window, WindowStart,
-  face_address, max_gain, sample_ps, window_size,
+  Address, Gain, GainCurve, Gate, Peak, Interval, Probe, Target, Window, WindowStart, face_address,
+  max_gain, sample_ps, window_size,
 }
 
 const max_echoes = 4
@@ -36,7 +36,7 @@ const centred: Lag = max_lag / 2
 pub data Echo { start: WindowStart, samples: Window, likeness: Int? }
 
 // The back echoes that could be followed, and the intervals between them.
-pub data Train { surface: Peak, curve: GainCurve, echoes: List<Echo>, intervals: List<Picoseconds> }
+pub data Train { surface: Peak, curve: GainCurve, echoes: List<Echo>, intervals: List<Interval> }
 
 pub type Sounding = poor_contact | no_back_echo | too_close | train(Train)
 
@@ -83,11 +83,11 @@ fn gain_to_target(peak: Peak) -> Gain {
 }
 
 // Looks for each echo one spacing after the last, with the last as its template, until one is lost.
-fn follow_echoes(first: Address, spacing: Int) -> (List<Echo>, List<Picoseconds>) {
+fn follow_echoes(first: Address, spacing: Int) -> (List<Echo>, List<Interval>) {
   var start: WindowStart = first - window_size / 2
   var samples = Probe.transfer(start), lag = centred
   var echoes: List<Echo> = [Echo { start, samples, likeness: none }]
-  var intervals = List<Picoseconds>()
+  var intervals = List<Interval>()
   for _ in 1..max_echoes {
     template = template_at(samples, lag)
     start += lag - centred + spacing

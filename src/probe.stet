@@ -2,7 +2,8 @@
 // that records each shot in a capture memory.
 import ./units { Microns }
 
-pub type Picoseconds = Int where 0 <= it <= memory_size * sample_ps
+// The picoseconds between two echoes. Any closer than this overlap, and can't be told apart.
+pub type Interval = Int where 100_000 <= it <= memory_size * sample_ps
 
 pub const sample_ps = 5000  // The digitizer takes 200 million samples a second.
 pub const memory_size = 2048
