@@ -1,8 +1,8 @@
-// Drives the probe through the four shots that time the echoes at one place.
+// Drives the probe through the shots that time the echoes at one place.
 //
-// The first three only use the peak detector, to find the metal's surface, the first back echo, and
-// how fast the echoes fade. The fourth raises the gain with depth to level them, and a short window
-// around each is then moved out of the capture memory.
+// All but the last only use the peak detector, to test the contact and to find the metal's surface,
+// the first back echo and how fast the echoes fade. The last raises the gain with depth to level
+// them, and a short window around each is then moved out of the capture memory.
 import ./correlate { Lag, find_echo, max_lag, template_at }
 import ./probe {
   Address, Gain, GainCurve, Gate, Peak, Interval, Probe, Target, Window, WindowStart, face_address,
@@ -11,20 +11,20 @@ import ./probe {
 
 const max_echoes = 4
 
+const face_gate = Gate { from: face_address, to: face_address + 1 }
+
 // This reaches the metal under about 0.35 mm of paint.
 const surface_gate = Gate { from: face_address - 16, to: face_address + 64 }
 
-// Metal returns an upright echo. A dry probe's face returns an inverted one, with a negative level.
-const min_surface_level = 30
-const min_echo_level = 8  // Noise stays below this with no gain.
+const min_surface_level = 45
+const min_echo_level = 8    // Noise stays below this with no gain.
+const paint_ring_level = 4  // The surface's echo rings once more in the paint, about this loudly.
 
 // The spacings that can be timed, in samples, are those of about 0.5 to 6.3 mm of aluminium.
 const min_spacing = 31
 const max_spacing = 400
 
-// The gate for the first back echo opens this long after the surface's. In very thin metal that
-// hides the first echo, and a later one would double the reading. As long as this is under half of
-// `min_spacing`, that later echo is still early enough to be refused.
+// An echo has died away this many samples from its peak.
 const blanking = 14
 
 const target_level = 90  // The gain brings each echo to this level, which leaves room below 127.
@@ -38,20 +38,23 @@ pub data Echo { start: WindowStart, samples: Window, likeness: Int? }
 // The back echoes that could be followed, and the intervals between them.
 pub data Train { surface: Peak, curve: GainCurve, echoes: List<Echo>, intervals: List<Interval> }
 
-pub type Sounding = poor_contact | no_back_echo | too_close | train(Train)
+pub type Sounding = poor_contact | too_close | train(Train)
 
 pub fn sound(target: Target) -> Sounding uses Probe {
   claim Probe.transfer.calls.size <= 4
 
   Probe.place(target)
+  face = listen(0, face_gate)
   surface = listen(0, surface_gate)
-  if surface.level < min_surface_level { return :poor_contact }
+  if not has_contact(face, surface) { return :poor_contact }
 
   first = listen(0, Gate { from: surface.address + blanking, to: surface.address + max_spacing })
-  if first.level > -min_echo_level { return :no_back_echo }
+
+  // Only a back echo, which is inverted, shows for sure that the sound got into the metal.
+  if first.level > -min_echo_level { return :poor_contact }
 
   spacing = first.address - surface.address
-  if spacing < min_spacing { return :too_close }
+  if spacing < min_spacing or has_echo_between(surface, first) { return :too_close }
 
   curve = levelling_curve(first, spacing)
   Probe.set_gain(curve)
@@ -60,11 +63,25 @@ pub fn sound(target: Target) -> Sounding uses Probe {
   :train(Train { surface, curve, echoes, intervals })
 }
 
+// Metal returns a strong, upright echo, and a dry face an inverted one. Under thin paint they
+// overlap, and a lobe of the face's can pass for the metal's. But an upright echo's own troughs are
+// only 60% of its height, so a deeper one at the face gives it away.
+fn has_contact(face: Peak, surface: Peak) -> Bool {
+  surface.level >= min_surface_level and Int(face.level) * 100 > Int(surface.level) * -70
+}
+
 fn listen(gain: Gain, gate: Gate) -> Peak {
   Probe.set_gain(GainCurve { gain })
   Probe.set_gate(gate)
   Probe.fire()
   Probe.peak()
+}
+
+// In very thin metal the true first echo can be lost in the surface's, and a later one would double
+// or triple the reading. The metal is then still ringing where it should be quiet.
+fn has_echo_between(surface: Peak, first: Peak) -> Bool {
+  between = listen(0, Gate { from: surface.address + blanking, to: first.address - blanking })
+  Int(between.level).abs() >= max(Int(first.level).abs() / 3, min_echo_level + paint_ring_level)
 }
 
 // Returns the gain that brings the first echo to the target level, and makes up for what each later

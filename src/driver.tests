@@ -34,11 +34,11 @@ test "a pitted back needs a steeper ramp" {
     > 2 * train_at(Site { metal: 1600 }).curve.slope
 }
 
-test "each way of losing the echoes is told apart" {
+test "without a back echo contact counts as poor, and very thin metal is too close" {
   expect sound_site(Site { metal: 1600, paint: 120, contact: 0 }) is :poor_contact
   expect sound_site(Site { metal: 1600, paint: 600 }) is :poor_contact
-  expect sound_site(Site { metal: 1600, paint: 300, roughness: 100 }) is :no_back_echo
-  expect sound_site(Site { metal: 8000, paint: 300 }) is :no_back_echo
+  expect sound_site(Site { metal: 1600, paint: 300, roughness: 100 }) is :poor_contact
+  expect sound_site(Site { metal: 8000, paint: 300 }) is :poor_contact
   expect sound_site(Site { metal: 400, paint: 120 }) is :too_close
 }
 

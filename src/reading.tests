@@ -1,0 +1,82 @@
+// These tests take readings of simulated metal, and compare them with what's really there.
+import ./probe { Probe, Spot }
+import ./sim/acoustics { Percent, Site }
+import ./sim/bench { Bench }
+import ./sim/panel { Panel }
+
+// The intervals that the steps give when sound travels at 6,320 m/s.
+const exact = Calibration.from_steps(318_456, 1_584_278) else panic("that's aluminium")
+
+type Metal = Int where 50 <= it <= 8000
+type Measurable = Int where 520 <= it <= 6200
+type Paint = Int where 0 <= it <= 700
+type Roughness = Int where 0 <= it <= 100
+
+fn read_site(site: Site, seed: u32 = 1) -> Reading {
+  with Probe = Bench.new(Panel.uniform(1, 1, site), seed) {
+    judge(driver.sound(:panel(Spot { column: 1, row: 1 })), exact)
+  }
+}
+
+// Pits make the thickness itself uncertain, by half their height.
+fn is_honest(reading: Reading, site: Site) -> Bool {
+  :thickness(metal) = reading else return true
+  (metal - site.metal).abs() <= 10 + site.roughness / 2
+}
+
+test "smooth metal is measured to 0.01 mm under any paint" (metal: Measurable, seed: u32) {
+  for paint in 0..=340 by 20 {
+    expect read_site(Site { metal, paint }, seed) is :thickness(read) and (read - metal).abs() <= 10
+  }
+}
+
+test "a thickness is right or isn't given" (
+  metal: Metal,
+  paint: Paint,
+  roughness: Roughness,
+  contact: Percent,
+  seed: u32,
+) {
+  site = Site { metal, paint, roughness, contact }
+  expect is_honest(read_site(site, seed), site)
+}
+
+test "metal too thin to time never reads as a multiple of its thickness" {
+  for metal in 50..=520 by 5 {
+    for paint in 0..=340 by 20 {
+      site = Site { metal, paint }
+      expect is_honest(read_site(site), site)
+    }
+  }
+}
+
+test "0.195 mm isn't tripled when the paint's ring cancels its second echo" {
+  site = Site { metal: 195, paint: 176, roughness: 5, contact: each(66, 80, 100) }
+  for seed in 0..500 { expect read_site(site, u32(seed)) is not :thickness(_) }
+}
+
+test "a probe that's no more than half wet leaves the spot unmeasured" (metal: Metal, seed: u32) {
+  for contact in 0..=50 by 10 {
+    for paint in 0..=340 by 20 {
+      expect read_site(Site { metal, paint, contact }, seed) is :unmeasured
+    }
+  }
+}
+
+test "a half-dry probe's own echo isn't taken for the surface of very thin metal" {
+  for metal in 50..=200 by 10 {
+    for paint in 0..=60 by 5 {
+      expect read_site(Site { metal, paint, contact: 50 }) is :unmeasured
+    }
+  }
+}
+
+test "pitting makes a spot doubtful, by fading its echoes or scattering their intervals" {
+  readings = List.filled_by(
+    200,
+    seed => read_site(Site { metal: 1600, roughness: 30 + seed % 12 }, u32(seed)),
+  )
+  expect readings.has(:doubtful(:too_few))
+  expect readings.has(:doubtful(:disagreeing))
+  expect not readings.has(:unmeasured)
+}
