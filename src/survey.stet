@@ -1,0 +1,63 @@
+// Scans a panel row by row, between calibration checks.
+import ./agreement { agreed_interval }
+import ./calibration { Calibration }
+import ./driver { sound }
+import ./logbook { Check, Logbook }
+import ./probe { Interval, Position, Probe, Spot, Step }
+import ./reading { judge }
+
+pub data Route { columns: Position, rows: Position, rows_per_check: Position }
+
+pub table Stop    | meaning: Str {
+  unreadable_step | "a step of the block gave no agreeing echoes"
+  implausible     | "the steps' echoes can't be from aluminium"
+  unsteady        | "a fresh calibration failed its own check"
+}
+
+// `stop` says why the gauge couldn't be calibrated, if that ended the survey before its last row.
+pub data Survey { book: Logbook, stop: Stop? }
+
+pub fn run(route: Route) -> Survey uses Probe {
+  var book = Logbook.new()
+  scan(route, edit book) catch stop { return Survey { book, stop } }
+
+  Survey { book, stop: none }
+}
+
+fn scan(route: Route, edit book: Logbook) {
+  var calibration = calibrate(edit book)
+  for row in 1..=route.rows {
+    book.add_row(List.filled_by(route.columns, index => {
+      judge(sound(:panel(Spot { column: index + 1, row })), calibration)
+    }))
+
+    if row == route.rows {
+      _ = check(calibration, edit book)
+    } else if row % route.rows_per_check == 0 and not check(calibration, edit book) {
+      calibration = calibrate(edit book)
+    }
+  }
+}
+
+// A new calibration is checked at once, so that every row has a good check before it.
+fn calibrate(edit book: Logbook) -> Calibration {
+  calibration =
+    Calibration.from_steps(time_step(:thin), time_step(:thick)) else fail Stop.implausible
+  if not check(calibration, edit book) { fail Stop.unsteady }
+
+  calibration
+}
+
+fn time_step(step: Step) -> Interval {
+  :train(train) = sound(:block(step)) else fail Stop.unreadable_step
+  agreed_interval(train.intervals) else fail Stop.unreadable_step
+}
+
+// Reads both steps, logs the result, and returns whether it was good.
+fn check(calibration: Calibration, edit book: Logbook) -> Bool {
+  thin = judge(sound(:block(:thin)), calibration)
+  thick = judge(sound(:block(:thick)), calibration)
+  outcome = Check { calibration, thin, thick }
+  book.add_check(outcome)
+  outcome.is_good()
+}
