@@ -1,0 +1,106 @@
+// Words what a survey found: its calibration checks, and a summary of its readings.
+import ./calibration { Calibration }
+import ./logbook { Check, Logbook }
+import ./probe { Spot, Step, memory_size }
+import ./reading { Reading }
+import ./survey { Survey }
+import ./units { Microns, mm }
+
+pub fn checks(survey: Survey) -> Text {
+  book = survey.book
+  var text =
+    "Calibration, on steps of {mm(Step.thin.thickness)} and {mm(Step.thick.thickness)} mm\n"
+  var rows_read = 0
+  for index, check in book.checks {
+    first_row = rows_read + 1
+    rows_read = book.rows.partition_point(row => row.checks_before <= index)
+
+    // Only a calibration's own check has no rows just before it.
+    if rows_read < first_row {
+      text.add(entry("calibrated", constants(check.calibration)))
+      text.add(entry("opening check", outcome(check)))
+    } else if check.is_good() {
+      text.add(entry("after row {rows_read}", outcome(check)))
+    } else {
+      rows = if first_row == rows_read {
+        "row {rows_read} is"
+      } else {
+        "rows {first_row}-{rows_read} are"
+      }
+
+      text.add(entry("after row {rows_read}", "{outcome(check)}: {rows} suspect"))
+    }
+  }
+
+  if survey.stop is some(stop) { text.add(entry("STOPPED", stop.meaning)) }
+
+  text
+}
+
+pub fn entry(label: Str, detail: Str) -> Text { "  {label.pad_end(16)}{detail}\n" }
+
+fn constants(calibration: Calibration) -> Text {
+  zero_ns = F64(calibration.zero_ps()) / 1000.0
+  "{calibration.metres_per_second().with_commas()} m/s, zero {zero_ns.to_fixed(1)} ns"
+}
+
+fn outcome(check: Check) -> Text {
+  "{step_text(check.thin)}  {step_text(check.thick)}  {if check.is_good() { "good" } else { "FAILED" }}"
+}
+
+fn step_text(reading: Reading) -> Text {
+  if reading is :thickness(metal) { mm(metal) } else { "none" }
+}
+
+// Each spot is counted once, so `doubtful` leaves out those in suspect rows.
+data Tally {
+  trusted: Size = 0,
+  doubtful: Size = 0,
+  unmeasured: Size = 0,
+  suspect: Size = 0,
+  thinnest: (Microns, Spot)? = none,
+}
+
+fn tally(book: Logbook) -> Tally {
+  var counts = Tally {}
+  for down, row in book.rows {
+    is_suspect = book.is_suspect(row)
+    for across, reading in row.readings {
+      match reading {
+        :unmeasured => counts.unmeasured += 1
+        _ if is_suspect => counts.suspect += 1
+        :doubtful(_) => counts.doubtful += 1
+        :thickness(metal) => {
+          counts.trusted += 1
+          if counts.thinnest is some((least, _)) and least <= metal { continue }
+          counts.thinnest = (metal, Spot { column: across + 1, row: down + 1 })
+        }
+      }
+    }
+  }
+
+  counts
+}
+
+pub fn summary(book: Logbook, spots: Size) -> Text {
+  counts = tally(book)
+  unread = spots - book.rows.sum(row => row.readings.size)
+  var text =
+    "Spots: {counts.trusted.with_commas()} trusted, {counts.doubtful.with_commas()} doubtful, "
+  text.add("{counts.unmeasured.with_commas()} unmeasured, {counts.suspect.with_commas()} suspect")
+  text.add(if unread > 0 { ", {unread.with_commas()} not scanned\n" } else { "\n" })
+  if counts.thinnest is some((metal, spot)) {
+    text.add("Thinnest trusted reading: {mm(metal)} mm, at column {spot.column}, row {spot.row}\n")
+    if counts.trusted < spots { text.add("Any spot that isn't trusted may be thinner.\n") }
+  }
+
+  text
+}
+
+// Compares what was moved with reading the whole memory once at each place that the probe was put.
+pub fn transfers(samples_moved: Size, placements: Size) -> Text {
+  require placements > 0
+
+  percent = 100.0 * F64(samples_moved) / F64(placements * memory_size)
+  "Capture memory: {samples_moved.with_commas()} samples moved, {percent.to_fixed(1)}% of reading it whole\n"
+}

@@ -1,0 +1,36 @@
+const exact = Calibration.from_steps(318_456, 1_584_278) else panic("that's aluminium")
+const good = Check { calibration: exact, thin: :thickness(1001), thick: :thickness(4998) }
+const failed = Check { ..good, thin: :unmeasured, thick: :thickness(5150) }
+
+// The first row is trusted, and the other two are suspect.
+fn sample_book() -> Logbook {
+  var book = Logbook.new()
+  book.add_check(good)
+  book.add_row([:thickness(1600), :thickness(1200), :thickness(1200), :doubtful(:too_few)])
+  book.add_check(good)
+  book.add_row([:thickness(900), :doubtful(:disagreeing), :unmeasured, :thickness(1600)])
+  book.add_row([:unmeasured, :unmeasured, :unmeasured, :unmeasured])
+  book.add_check(failed)
+  book
+}
+
+test "a failed check names the rows that it makes suspect" {
+  expect checks(Survey { book: sample_book(), stop: :unreadable_step }) == """
+    Calibration, on steps of 1.00 and 5.00 mm
+      calibrated      6,320 m/s, zero 2.0 ns
+      opening check   1.00  5.00  good
+      after row 1     1.00  5.00  good
+      after row 3     none  5.15  FAILED: rows 2-3 are suspect
+      STOPPED         a step of the block gave no agreeing echoes
+
+    """
+}
+
+test "the summary counts each spot once, and takes its thinnest from the trusted ones" {
+  expect summary(sample_book(), 16) == """
+    Spots: 3 trusted, 1 doubtful, 5 unmeasured, 3 suspect, 4 not scanned
+    Thinnest trusted reading: 1.20 mm, at column 2, row 1
+    Any spot that isn't trusted may be thinner.
+
+    """
+}
