@@ -3,7 +3,7 @@ import cli
 import ./map { Layout }
 import ./probe { Position, Probe }
 import ./report
-import ./sim/bench { Bench }
+import ./sim/bench { Bench, Fault, Mishap }
 import ./sim/panel { Panel, Plan }
 import ./survey { Route }
 import ./units { mm }
@@ -23,10 +23,16 @@ data Options {
   nominal: Nominal = 1.6,     // the skin's thickness when it was new
   paint: Paint = 0.12,        // the paint's thickness
   check_every: Position = 4,  // rows between calibration checks
+  fault: Fault?,              // make the probe go wrong
+  fault_row: Position?,       // the row where it does (the middle one by default)
   numbers: Bool,              // print each thickness in mm, in place of a shade
 }
+  where fault is not none or fault_row is none, "--fault-row needs --fault",
+    (fault_row else 1) <= rows, "--fault-row is beyond the last row"
 
-Options is cli.Cli { nominal as "--nominal MM", paint as "--paint MM" }
+Options is cli.Cli {
+  nominal as "--nominal MM", paint as "--paint MM", fault as "--fault"
+}
 
 fn Options.plan(self) -> Plan {
   Plan {
@@ -36,6 +42,10 @@ fn Options.plan(self) -> Plan {
     nominal: @nominal.units,
     paint: @paint.units,
   }
+}
+
+fn Options.mishap(self) -> Mishap? {
+  Mishap { fault: try @fault, row: @fault_row else @rows.ceil_div(2) }
 }
 
 fn Options.layout(self) -> Layout {
@@ -51,7 +61,7 @@ fn main() -> u8 {
   options = cli.read<Options>("skingauge") catch e { return cli.report(e) }
   plan = options.plan()
   route = Route { columns: plan.columns, rows: plan.rows, rows_per_check: options.check_every }
-  var bench = Bench.new(Panel.generate(plan), plan.seed)
+  var bench = Bench.new(Panel.generate(plan), plan.seed, options.mishap())
   found = with Probe = edit bench { survey.run(route) }
 
   layout = options.layout()

@@ -22,6 +22,23 @@ test "the map can be in millimetres, and paint doesn't change it" with scenarios
   })
 }
 
+test "a failed check shows on the map, in the log and in the exit code" with scenarios {
+  with_tool(() => {
+    result =
+      run_command("--panel 2 --columns 4 --rows 6 --check-every 2 --fault cable --fault-row 4")
+    expect result.exit_code == 1
+    expect result.stdout.contains("   4  x x x x   suspect\n   5  not scanned\n")
+    expect result.stdout.contains("after row 4     none  none  FAILED: rows 3-4 are suspect\n")
+  })
+}
+
+test "a fault that could never strike is refused" with scenarios {
+  with_tool(() => {
+    expect run_command("--fault-row 3").stderr.contains("--fault-row needs --fault")
+    expect run_command("--fault knock --fault-row 17").stderr.contains("beyond the last row")
+  })
+}
+
 test "a value out of range is refused" with scenarios {
   with_tool(() => {
     expect run_command("--nominal 0.5") == CommandResult {

@@ -1,11 +1,17 @@
-import ./sim/bench { Bench }
+import ./sim/bench { Bench, Fault, Mishap }
 import ./sim/panel { Panel, Plan }
 
 type Nominal = Int where 600 <= it <= 5000
+type FewRows = Int where 1 <= it <= 16
 type Paint = Int where 0 <= it <= 200
 
-fn survey_of(panel: Panel, rows_per_check: Position, seed: u32 = 1) -> Survey {
-  with Probe = Bench.new(panel, seed) {
+fn survey_of(
+  panel: Panel,
+  rows_per_check: Position,
+  seed: u32 = 1,
+  mishap: Mishap? = none,
+) -> Survey {
+  with Probe = Bench.new(panel, seed, mishap) {
     run(Route { columns: panel.columns, rows: panel.rows, rows_per_check })
   }
 }
@@ -43,6 +49,54 @@ test "a healthy gauge maps a panel truly" (seed: u32, nominal: Nominal, paint: P
       }
 
       if reading is :thickness(metal) { expect (metal - site.metal).abs() <= 30 }
+    }
+  }
+}
+
+fn Survey.suspect_rows(self) -> List<Int> {
+  List
+    .filled_by(@book.rows.size, index => index + 1)
+    .filter(row => @book.is_suspect(@book.rows[row - 1]))
+}
+
+test "a knock makes its whole batch suspect, and the gauge calibrates again and goes on" {
+  found = survey_of(narrow_panel(12), 4, mishap: Mishap { fault: :knock, row: 7 })
+  expect found.suspect_rows() == [5, 6, 7, 8]
+  expect found.book.rows.size == 12 and found.stop is none
+}
+
+test "the closing check catches a knock on the last row" {
+  knock = Mishap { fault: :knock, row: 10 }
+  expect survey_of(narrow_panel(10), 4, mishap: knock).suspect_rows() == [9, 10]
+  expect survey_of(narrow_panel(10), 1000, mishap: knock).suspect_rows().size == 10
+}
+
+test "drift passes its first check, and fails a later one" {
+  found = survey_of(narrow_panel(12), 4, mishap: Mishap { fault: :drift, row: 1 })
+  expect found.suspect_rows() == [5, 6, 7, 8]
+}
+
+test "a broken cable fails the check, and stops the survey" {
+  found = survey_of(narrow_panel(12), 4, mishap: Mishap { fault: :cable, row: 6 })
+  expect found.suspect_rows() == [5, 6, 7, 8]
+  expect found.book.rows.size == 8 and found.stop == :unreadable_step
+  expect found.book.rows[5].readings == [:unmeasured, :unmeasured]
+}
+
+test "whatever goes wrong, a trusted thickness is within 0.05 mm" (
+  seed: u32,
+  nominal: Nominal,
+  fault: Fault,
+  row: FewRows,
+  rows_per_check: FewRows,
+) {
+  panel = Panel.generate(Plan { seed, columns: 4, rows: 16, nominal, paint: 120 })
+  book = survey_of(panel, rows_per_check, seed, Mishap { fault, row }).book
+  for down, line in book.rows {
+    for across, reading in line.readings {
+      if reading is :thickness(metal) and not book.is_suspect(line) {
+        expect (metal - panel.at(Spot { column: across + 1, row: down + 1 }).metal).abs() <= 50
+      }
     }
   }
 }

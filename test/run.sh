@@ -6,3 +6,8 @@ set -eu
 test "$(grep -cE '^[ 0-9]{3}[0-9]  ' out)" = 1000
 grep -q '^Spots: 9[0-9][0-9],[0-9]* trusted, .* 0 suspect$' out
 grep -q '^Capture memory: .* 7\.[0-9]% of reading it whole$' out
+
+code=0
+"$PROGRAM" --fault knock > out || code=$?
+test "$code" = 1
+grep -q 'FAILED: rows 5-8 are suspect$' out
