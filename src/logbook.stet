@@ -3,7 +3,7 @@ import ./calibration { Calibration }
 import ./probe { Step }
 import ./reading { Reading }
 
-const check_tolerance = 20  // microns
+pub const check_tolerance = 20  // microns
 
 // What the block's two steps read as, with the calibration that was in use.
 pub data Check { calibration: Calibration, thin: Reading, thick: Reading }

@@ -28,7 +28,7 @@ test "a failed check shows on the map, in the log and in the exit code" with sce
       run_command("--panel 2 --columns 4 --rows 6 --check-every 2 --fault cable --fault-row 4")
     expect result.exit_code == 1
     expect result.stdout.contains("   4  x x x x   suspect\n   5  not scanned\n")
-    expect result.stdout.contains("after row 4     none  none  FAILED: rows 3-4 are suspect\n")
+    expect result.stdout.contains("after row 4     none   none   FAILED: rows 3-4 are suspect\n")
   })
 }
 

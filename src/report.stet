@@ -1,15 +1,15 @@
 // Words what a survey found: its calibration checks, and a summary of its readings.
 import ./calibration { Calibration }
-import ./logbook { Check, Logbook }
+import ./logbook { Check, Logbook, check_tolerance }
 import ./probe { Spot, Step, memory_size }
 import ./reading { Reading }
 import ./survey { Survey }
-import ./units { Microns, mm }
+import ./units { Microns, exact_mm, mm }
 
 pub fn checks(survey: Survey) -> Text {
   book = survey.book
-  var text =
-    "Calibration, on steps of {mm(Step.thin.thickness)} and {mm(Step.thick.thickness)} mm\n"
+  steps = "{mm(Step.thin.thickness)} and {mm(Step.thick.thickness)} mm"
+  var text = "Calibration: the {steps} steps must read within {mm(check_tolerance)} mm\n"
   var rows_read = 0
   for index, check in book.checks {
     first_row = rows_read + 1
@@ -49,7 +49,7 @@ fn outcome(check: Check) -> Text {
 }
 
 fn step_text(reading: Reading) -> Text {
-  if reading is :thickness(metal) { mm(metal) } else { "none" }
+  if reading is :thickness(metal) { exact_mm(metal) } else { "none " }
 }
 
 // Each spot is counted once, so `doubtful` leaves out those in suspect rows.

@@ -16,11 +16,11 @@ fn sample_book() -> Logbook {
 
 test "a failed check names the rows that it makes suspect" {
   expect checks(Survey { book: sample_book(), stop: :unreadable_step }) == """
-    Calibration, on steps of 1.00 and 5.00 mm
+    Calibration: the 1.00 and 5.00 mm steps must read within 0.02 mm
       calibrated      6,320 m/s, zero 2.0 ns
-      opening check   1.00  5.00  good
-      after row 1     1.00  5.00  good
-      after row 3     none  5.15  FAILED: rows 2-3 are suspect
+      opening check   1.001  4.998  good
+      after row 1     1.001  4.998  good
+      after row 3     none   5.150  FAILED: rows 2-3 are suspect
       STOPPED         a step of the block gave no agreeing echoes
 
     """

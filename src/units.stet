@@ -2,11 +2,16 @@
 
 pub type Microns = Int where 0 <= it <= 100_000
 
-// The gauge is good to about 0.01 mm, so that's all that is shown.
+// The gauge is good to about 0.01 mm, so that's all that a reading shows.
 pub fn mm(microns: Microns) -> Text {
   hundredths = (microns + 5) / 10
   "{hundredths / 100}.{(hundredths % 100).zero_pad(2)}"
 }
+
+// For a figure that's compared with a limit, where rounding could seem to put it on the wrong side.
+pub fn exact_mm(microns: Microns) -> Text { "{microns / 1000}.{(microns % 1000).zero_pad(3)}" }
+
+expect exact_mm(5021) == "5.021"
 
 test mm {
   0    => "0.00"

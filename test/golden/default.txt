@@ -27,13 +27,13 @@ Panel 1: 32 x 16 spots, 1.60 mm skin under 0.12 mm of paint
   x   unmeasured    poor contact, or no echo from the back
    !  suspect       a calibration check failed after this was read
 
-Calibration, on steps of 1.00 and 5.00 mm
+Calibration: the 1.00 and 5.00 mm steps must read within 0.02 mm
   calibrated      6,358 m/s, zero 1.9 ns
-  opening check   1.00  5.00  good
-  after row 4     1.00  5.00  good
-  after row 8     1.00  5.00  good
-  after row 12    1.00  5.00  good
-  after row 16    1.00  5.00  good
+  opening check   0.999  4.999  good
+  after row 4     1.000  5.000  good
+  after row 8     1.000  5.000  good
+  after row 12    1.000  4.999  good
+  after row 16    0.999  4.999  good
 
 Spots: 488 trusted, 2 doubtful, 22 unmeasured, 0 suspect
 Thinnest trusted reading: 0.52 mm, at column 10, row 4
