@@ -36,7 +36,13 @@ const centred: Lag = max_lag / 2
 pub data Echo { start: WindowStart, samples: Window, likeness: Int? }
 
 // The back echoes that could be followed, and the intervals between them.
-pub data Train { surface: Peak, curve: GainCurve, echoes: List<Echo>, intervals: List<Interval> }
+pub data Train {
+  surface: Peak,
+  first: Peak,
+  curve: GainCurve,
+  echoes: List<Echo>,
+  intervals: List<Interval>,
+}
 
 pub type Sounding = poor_contact | too_close | train(Train)
 
@@ -60,7 +66,7 @@ pub fn sound(target: Target) -> Sounding uses Probe {
   Probe.set_gain(curve)
   Probe.fire()
   (echoes, intervals) = follow_echoes(first.address, spacing)
-  :train(Train { surface, curve, echoes, intervals })
+  :train(Train { surface, first, curve, echoes, intervals })
 }
 
 // Metal returns a strong, upright echo, and a dry face an inverted one. Under thin paint they

@@ -1,7 +1,8 @@
 // skingauge: surveys a made-up aircraft panel with a simulated ultrasonic probe.
 import cli
+import ./explain
 import ./map { Layout }
-import ./probe { Position, Probe }
+import ./probe { Position, Probe, Spot }
 import ./report
 import ./sim/bench { Bench, Fault, Mishap }
 import ./sim/panel { Panel, Plan }
@@ -17,21 +18,26 @@ type Paint = Millimetres where 0 <= it <= 0.2, "has to be from 0 to 0.2 mm"
 
 // Calibrates a simulated ultrasonic probe, and maps the thinning in a made-up aircraft panel.
 data Options {
-  panel: u32 = 1,             // which panel to make up
-  columns: Position = 32,     // spots across the panel
-  rows: Position = 16,        // spots down the panel
-  nominal: Nominal = 1.6,     // the skin's thickness when it was new
-  paint: Paint = 0.12,        // the paint's thickness
-  check_every: Position = 4,  // rows between calibration checks
-  fault: Fault?,              // make the probe go wrong
-  fault_row: Position?,       // the row where it does (the middle one by default)
-  numbers: Bool,              // print each thickness in mm, in place of a shade
+  panel: u32 = 1,                       // which panel to make up
+  columns: Position = 32,               // spots across the panel
+  rows: Position = 16,                  // spots down the panel
+  nominal: Nominal = 1.6,               // the skin's thickness when it was new
+  paint: Paint = 0.12,                  // the paint's thickness
+  check_every: Position = 4,            // rows between calibration checks
+  fault: Fault?,                        // make the probe go wrong
+  fault_row: Position?,                 // the row where it does (the middle one by default)
+  numbers: Bool,                        // print each thickness in mm, in place of a shade
+  explain: List<(Position, Position)>,  // show the echoes behind one spot's reading
 }
   where fault is not none or fault_row is none, "--fault-row needs --fault",
-    (fault_row else 1) <= rows, "--fault-row is beyond the last row"
+    (fault_row else 1) <= rows, "--fault-row is beyond the last row",
+    explain.all(((column, row)) => column <= columns and row <= rows), "--explain is off the panel"
 
 Options is cli.Cli {
-  nominal as "--nominal MM", paint as "--paint MM", fault as "--fault"
+  nominal as "--nominal MM",
+  paint as "--paint MM",
+  fault as "--fault",
+  explain as "--explain COLUMN ROW"
 }
 
 fn Options.plan(self) -> Plan {
@@ -42,6 +48,11 @@ fn Options.plan(self) -> Plan {
     nominal: @nominal.units,
     paint: @paint.units,
   }
+}
+
+fn Options.route(self) -> Route {
+  watched = @explain.map(((column, row)) => Spot { column, row })
+  Route { columns: @columns, rows: @rows, rows_per_check: @check_every, watched }
 }
 
 fn Options.mishap(self) -> Mishap? {
@@ -60,12 +71,12 @@ fn Options.layout(self) -> Layout {
 fn main() -> u8 {
   options = cli.read<Options>("skingauge") catch e { return cli.report(e) }
   plan = options.plan()
-  route = Route { columns: plan.columns, rows: plan.rows, rows_per_check: options.check_every }
+  route = options.route()
   var bench = Bench.new(Panel.generate(plan), plan.seed, options.mishap())
   found = with Probe = edit bench { survey.run(route) }
 
   layout = options.layout()
-  sections: List<Text> = [
+  var sections: List<Text> = [
     "Panel {plan.seed}: {plan.columns} x {plan.rows} spots, {mm(plan.nominal)} mm skin under {mm(plan.paint)} mm of paint\n",
     layout.draw(found.book, plan.rows),
     layout.legend(),
@@ -73,6 +84,8 @@ fn main() -> u8 {
     report.summary(found.book, plan.columns * plan.rows)
       + report.transfers(bench.samples_moved, bench.placements),
   ]
+  for spot in route.watched { sections.push(explain.spot(found, spot)) }
+
   Console.print(sections.join("\n").trim_end())
 
   if found.stop is none and found.book.checks.all(check => check.is_good()) { 0 } else { 1 }

@@ -39,6 +39,38 @@ test "a fault that could never strike is refused" with scenarios {
   })
 }
 
+fn explanation(arguments: Str) -> Text {
+  (_, some(rest)) = run_command(arguments).stdout.cut_text("\nColumn ") else panic("it's explained")
+  "Column {rest}"
+}
+
+test "a reading is explained by its echoes, with what the paint would have added" with scenarios {
+  with_tool(() => {
+    text = explanation("--explain 20 8")
+    expect text.starts_with("Column 20, row 8: 1.60 mm\n  gain ")
+    expect text.contains("99% like echo 3\n  intervals       505.2 ns, 505.4 ns, 505.2 ns\n")
+    expect text.ends_with("would read 1.92 mm, counting any paint as metal\n")
+  })
+}
+
+test "explaining a doubtful spot gives no thickness" with scenarios {
+  with_tool(() => {
+    text = explanation("--panel 5 --explain 13 8 --explain 14 8")
+    expect text.contains("row 8: doubtful, as no two echo intervals agree\n")
+    expect text.contains("row 8: doubtful, as the echoes faded before there were two intervals\n")
+    expect not text.contains(" mm")
+  })
+}
+
+test "an explanation says if its spot is suspect, or wasn't reached" with scenarios {
+  with_tool(() => {
+    expect explanation("--fault knock --explain 20 8")
+      .starts_with("Column 20, row 8: 1.65 mm (suspect row)\n")
+    expect explanation("--fault cable --explain 1 16") == "Column 1, row 16: not scanned\n"
+    expect run_command("--explain 33 1").stderr.contains("--explain is off the panel")
+  })
+}
+
 test "a value out of range is refused" with scenarios {
   with_tool(() => {
     expect run_command("--nominal 0.5") == CommandResult {

@@ -1,12 +1,20 @@
 // Scans a panel row by row, between calibration checks.
 import ./agreement { agreed_interval }
 import ./calibration { Calibration }
-import ./driver { sound }
+import ./driver { Sounding, sound }
 import ./logbook { Check, Logbook }
 import ./probe { Interval, Position, Probe, Spot, Step }
 import ./reading { judge }
 
-pub data Route { columns: Position, rows: Position, rows_per_check: Position }
+// The echoes from the `watched` spots are kept, so that their readings can be explained.
+pub data Route {
+  columns: Position,
+  rows: Position,
+  rows_per_check: Position,
+  watched: List<Spot> = [],
+}
+
+pub data Evidence { sounding: Sounding, calibration: Calibration }
 
 pub table Stop    | meaning: Str {
   unreadable_step | "a step of the block gave no agreeing echoes"
@@ -15,20 +23,23 @@ pub table Stop    | meaning: Str {
 }
 
 // `stop` says why the gauge couldn't be calibrated, if that ended the survey before its last row.
-pub data Survey { book: Logbook, stop: Stop? }
+pub data Survey { book: Logbook, stop: Stop?, evidence: Map<Spot, Evidence> = Map() }
 
 pub fn run(route: Route) -> Survey uses Probe {
-  var book = Logbook.new()
-  scan(route, edit book) catch stop { return Survey { book, stop } }
+  var book = Logbook.new(), evidence = Map<Spot, Evidence>()
+  scan(route, edit book, edit evidence) catch stop { return Survey { book, stop, evidence } }
 
-  Survey { book, stop: none }
+  Survey { book, stop: none, evidence }
 }
 
-fn scan(route: Route, edit book: Logbook) {
+fn scan(route: Route, edit book: Logbook, edit evidence: Map<Spot, Evidence>) {
   var calibration = calibrate(edit book)
   for row in 1..=route.rows {
     book.add_row(List.filled_by(route.columns, index => {
-      judge(sound(:panel(Spot { column: index + 1, row })), calibration)
+      spot = Spot { column: index + 1, row }
+      sounding = sound(:panel(spot))
+      if route.watched.has(spot) { evidence[spot] = Evidence { sounding, calibration } }
+      judge(sounding, calibration)
     }))
 
     if row == route.rows {

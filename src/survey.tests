@@ -37,7 +37,7 @@ test "calibration finds the speed of sound in this panel's alloy" (seed: u32) {
 
 test "a healthy gauge maps a panel truly" (seed: u32, nominal: Nominal, paint: Paint) {
   panel = Panel.generate(Plan { seed, columns: 12, rows: 6, nominal, paint })
-  Survey { book, stop } = survey_of(panel, 4, seed)
+  Survey { book, stop, evidence: _ } = survey_of(panel, 4, seed)
   expect stop is none and book.rows.size == 6
   for down, row in book.rows {
     expect not book.is_suspect(row)
