@@ -7,6 +7,7 @@ import ./report
 import ./sim/bench { Bench, Fault, Mishap }
 import ./sim/panel { Panel, Plan }
 import ./survey { Route }
+import ./truth
 import ./units { mm }
 
 // Its units are microns.
@@ -28,6 +29,7 @@ data Options {
   fault_row: Position?,                 // the row where it does (the middle one by default)
   numbers: Bool,                        // print each thickness in mm, in place of a shade
   explain: List<(Position, Position)>,  // show the echoes behind one spot's reading
+  truth: Bool,                          // show the real panel too, and the gauge's worst error
 }
   where fault is not none or fault_row is none, "--fault-row needs --fault",
     (fault_row else 1) <= rows, "--fault-row is beyond the last row",
@@ -67,6 +69,11 @@ fn Options.layout(self) -> Layout {
   }
 }
 
+fn title(plan: Plan) -> Text {
+  skin = "{mm(plan.nominal)} mm skin under {mm(plan.paint)} mm of paint"
+  "Panel {plan.seed}: {plan.columns} x {plan.rows} spots, {skin}\n"
+}
+
 // Returns 1 if a calibration or a check failed.
 fn main() -> u8 {
   options = cli.read<Options>("skingauge") catch e { return cli.report(e) }
@@ -77,7 +84,7 @@ fn main() -> u8 {
 
   layout = options.layout()
   var sections: List<Text> = [
-    "Panel {plan.seed}: {plan.columns} x {plan.rows} spots, {mm(plan.nominal)} mm skin under {mm(plan.paint)} mm of paint\n",
+    title(plan),
     layout.draw(found.book, plan.rows),
     layout.legend(),
     report.checks(found),
@@ -85,6 +92,9 @@ fn main() -> u8 {
       + report.transfers(bench.samples_moved, bench.placements),
   ]
   for spot in route.watched { sections.push(explain.spot(found, spot)) }
+  if options.truth {
+    sections.push(truth.compare(bench.panel, found.book, layout))
+  }
 
   Console.print(sections.join("\n").trim_end())
 
