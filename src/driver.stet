@@ -5,7 +5,7 @@
 // them, and a short window around each is then moved out of the capture memory.
 import ./correlate { Lag, find_echo, max_lag, template_at }
 import ./probe {
-  Address, Gain, GainCurve, Gate, Peak, Interval, Probe, Target, Window, WindowStart, face_address,
+  Address, Gain, GainCurve, Gate, Interval, Peak, Probe, Target, Window, WindowStart, face_address,
   max_gain, sample_ps, window_size,
 }
 
@@ -33,7 +33,7 @@ const max_fade = 180     // The ramp makes up for at most this many tenths of a 
 const centred: Lag = max_lag / 2
 
 // `likeness` compares the echo with the one before it, so the first has none.
-pub data Echo { start: WindowStart, samples: Window, likeness: Int? }
+pub data Echo { samples: Window, likeness: Int? }
 
 // The back echoes that could be followed, and the intervals between them.
 pub data Train {
@@ -109,7 +109,7 @@ fn gain_to_target(peak: Peak) -> Gain {
 fn follow_echoes(first: Address, spacing: Int) -> (List<Echo>, List<Interval>) {
   var start: WindowStart = first - window_size / 2
   var samples = Probe.transfer(start), lag = centred
-  var echoes: List<Echo> = [Echo { start, samples, likeness: none }]
+  var echoes: List<Echo> = [Echo { samples, likeness: none }]
   var intervals = List<Interval>()
   for _ in 1..max_echoes {
     template = template_at(samples, lag)
@@ -118,7 +118,7 @@ fn follow_echoes(first: Address, spacing: Int) -> (List<Echo>, List<Interval>) {
     fit = find_echo(template, samples) else break
 
     lag = fit.lag
-    echoes.push(Echo { start, samples, likeness: fit.likeness })
+    echoes.push(Echo { samples, likeness: fit.likeness })
     intervals.push((spacing + lag - centred) * sample_ps + fit.fraction_ps)
   }
 
