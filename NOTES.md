@@ -7,6 +7,10 @@
   the suspect rows stay suspect. If it can't calibrate, it stops, and the other rows aren't scanned.
 - **How close is "agree"?** Two echo intervals agree within 3 ns, which is about 0.01 mm of aluminium.
   A check is good if both steps read within 0.02 mm.
+- **What counts as poor contact?** The gauge can only go by its echoes: a weak surface echo, a strong
+  one from the probe's own face, or none from the back. So very deep pitting is unmeasured too. Over
+  metal of about 0.1 mm that's almost bare, a half-wet probe's echoes can look like a wet one's, and
+  very rarely the spot is then doubtful instead of unmeasured. It gets no thickness either way.
 
 ## Rules that must always hold
 1. I'm only given a thickness when at least two echo intervals agree on it.
@@ -16,3 +20,14 @@
 5. A thickness that isn't marked suspect is close to the truth. Above all, thin metal never reads as
    double its thickness.
 6. The gauge only moves a few short windows out of the slow capture memory.
+
+## Other rules
+- Metal under about 0.5 mm is too thin to time, and is marked doubtful.
+- Of three intervals, the first two that agree are averaged, and the other is ignored.
+- An unmeasured spot in a suspect row stays unmeasured. Every other spot there counts as suspect.
+- The thinnest reading in the summary is taken only from trusted spots.
+- A calibration is refused unless it gives about 5,900 to 6,800 m/s, and a zero within 20 ns.
+- A check also fails if a step gives no thickness. Each new calibration is checked at once.
+- The same options always give the same output. A panel of another size is a different panel.
+- A fault strikes at the start of its row and lasts. A knock speeds the clock by 3%, and drift by
+  0.08% a row for 50 rows. Both make metal read too thick.
