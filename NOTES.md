@@ -8,9 +8,7 @@
 - **How close is "agree"?** Two echo intervals agree within 3 ns, which is about 0.01 mm of aluminium.
   A check is good if both steps read within 0.02 mm.
 - **What counts as poor contact?** The gauge can only go by its echoes: a weak surface echo, a strong
-  one from the probe's own face, or none from the back. So very deep pitting is unmeasured too. Over
-  metal of about 0.1 mm that's almost bare, a half-wet probe's echoes can look like a wet one's, and
-  very rarely the spot is then doubtful instead of unmeasured. It gets no thickness either way.
+  one from the probe's own face, or none from the back. So very deep pitting is unmeasured too.
 
 ## Rules that must always hold
 1. I'm only given a thickness when at least two echo intervals agree on it.
@@ -22,7 +20,8 @@
 6. The gauge only moves a few short windows out of the slow capture memory.
 
 ## Other rules
-- Metal under about 0.5 mm is too thin to time, and is marked doubtful.
+- Metal under about 0.5 mm is too thin to time, and is marked doubtful. Under about 0.05 mm of paint or
+  less, its echoes can look like poor contact, and it's then unmeasured.
 - Of three intervals, the first two that agree are averaged, and the other is ignored.
 - An unmeasured spot in a suspect row stays unmeasured. Every other spot there counts as suspect.
 - The thinnest reading in the summary is taken only from trusted spots.

@@ -88,7 +88,7 @@ These compare the gauge with the simulated panel, so they're only as good as its
 
 - Smooth metal from 0.52 to 6.2 mm reads within 0.01 mm, under up to 0.34 mm of paint.
 - Pitted, very thin or badly coupled metal gets a nearly right thickness or none, and never a double one.
-- A probe that's no more than half wet leaves its spot unmeasured (NOTES.md has one rare exception).
+- A probe that's no more than half wet leaves its spot unmeasured.
 - With any of the faults, a trusted thickness is within 0.05 mm of the truth.
 - The gain ramp, the correlation, the `--numbers` map and the wording of the report.
 

@@ -16,6 +16,7 @@ const face_gate = Gate { from: face_address, to: face_address + 1 }
 // This reaches the metal under about 0.35 mm of paint.
 const surface_gate = Gate { from: face_address - 16, to: face_address + 64 }
 
+const min_wet_face_level = -15
 const min_surface_level = 45
 const min_echo_level = 8    // Noise stays below this with no gain.
 const paint_ring_level = 4  // The surface's echo rings once more in the paint, about this loudly.
@@ -60,7 +61,10 @@ pub fn sound(target: Target) -> Sounding uses Probe {
   if first.level > -min_echo_level { return :poor_contact }
 
   spacing = first.address - surface.address
-  if spacing < min_spacing or has_echo_between(surface, first) { return :too_close }
+  if spacing < min_spacing or has_echo_between(surface, first) {
+    // Very thin metal's echoes crowd the surface's, and can make a half-dry probe look wet.
+    return if face.level < min_wet_face_level { :poor_contact } else { :too_close }
+  }
 
   curve = levelling_curve(first, spacing)
   Probe.set_gain(curve)
@@ -71,9 +75,9 @@ pub fn sound(target: Target) -> Sounding uses Probe {
 
 // Metal returns a strong, upright echo, and a dry face an inverted one. Under thin paint they
 // overlap, and a lobe of the face's can pass for the metal's. But an upright echo's own troughs are
-// only 60% of its height, so a deeper one at the face gives it away.
+// only 60% of its height, so a much deeper one at the face gives it away.
 fn has_contact(face: Peak, surface: Peak) -> Bool {
-  surface.level >= min_surface_level and Int(face.level) * 100 > Int(surface.level) * -70
+  surface.level >= min_surface_level and Int(face.level) * 100 > Int(surface.level) * -80
 }
 
 fn listen(gain: Gain, gate: Gate) -> Peak {

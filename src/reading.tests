@@ -71,6 +71,13 @@ test "a half-dry probe's own echo isn't taken for the surface of very thin metal
   }
 }
 
+test "paint of half a cycle doesn't make good contact look poor, nor thinner paint the reverse" {
+  for seed in 0..1000 {
+    expect read_site(Site { metal: 600, paint: 26, contact: 88 }, u32(seed)) is :thickness(_)
+    expect read_site(Site { metal: 108, paint: 8, contact: 50 }, u32(seed)) is :unmeasured
+  }
+}
+
 test "pitting makes a spot doubtful, by fading its echoes or scattering their intervals" {
   readings = List.filled_by(
     200,
