@@ -47,7 +47,61 @@ pub data Train {
 
 pub type Sounding = poor_contact | too_close | train(Train)
 
+// What the peak detector gave for a sounding's shots, in order. The first four are the probe's own
+// face, the metal's surface, the first back echo, and the quiet between the last two.
+spec fn peaks() -> [Peak?] { Probe.peak.calls.map(call => call.result) }
+
+// True if the surface's echo is weak, the face's is strong and inverted, or none comes from the
+// back. The face's echo counts for more if the metal is too thin to time.
+spec fn heard_poor_contact() -> Bool {
+  peaks() is [some(face), some(surface), ..]
+    and (surface.level < 45
+      or face.level * 5 <= surface.level * -4
+      or (peaks() is [_, _, some(back), ..] and back.level > -8)
+      or (face.level < -15 and heard_crowding()))
+}
+
+// True if the back echo follows the surface's too closely, or there's another between them.
+spec fn heard_crowding() -> Bool {
+  peaks() is [_, some(surface), some(back), ..]
+    and (back.address - surface.address < 31
+      or (peaks() is [_, _, _, some(between), ..]
+        and Int(between.level).abs() >= max(Int(back.level).abs() / 3, 12)))
+}
+
 pub fn sound(target: Target) -> Sounding uses Probe {
+  claim (result is :poor_contact) == heard_poor_contact()
+  claim (result is :too_close) == (heard_crowding() and not heard_poor_contact())
+
+  // Echoes are never timed unless the sound was heard to go into the metal and come back.
+  claim if result is :train(train) {
+    peaks() is [_, some(surface), some(back), some(_), ..]
+      and surface == train.surface
+      and surface.level >= 45
+      and back == train.first
+      and back.level <= -8
+  }
+
+  // The probe is put on the target, and stays there for every shot.
+  claim Probe.place.calls.size == 1
+  claim before Probe.place(placed) { placed == target }
+  claim before Probe.fire() { Probe.place called }
+
+  // Gain would make a weak echo look like good contact, so the first four shots have none.
+  claim before listen(gain, _) { gain == 0 or Probe.peak.calls.size >= 4 }
+
+  // They listen at the face, just under it, and then beyond the surface that was found.
+  claim before listen(_, gate) {
+    match peaks() {
+      [] => gate.from == 64 and gate.to == 65
+      [_] => gate.from == 48 and gate.to == 128
+      [_, some(surface)] => gate.from == surface.address + 14 and gate.to == surface.address + 400
+      [_, some(surface), some(back)] =>
+        gate.from == surface.address + 14 and gate.to == back.address - 14
+      else => true
+    }
+  }
+
   claim Probe.transfer.calls.size <= 4
 
   Probe.place(target)
@@ -81,6 +135,14 @@ fn has_contact(face: Peak, surface: Peak) -> Bool {
 }
 
 fn listen(gain: Gain, gate: Gate) -> Peak {
+  // The peak is that of a new shot, with this gate and this gain throughout.
+  claim before Probe.fire() {
+    last Probe.set_gain(GainCurve { gain }) returned _ and last Probe.set_gate(gate) returned _
+  }
+
+  claim before Probe.peak() { Probe.fire called }
+  claim last Probe.peak returned peak and peak == result
+
   Probe.set_gain(GainCurve { gain })
   Probe.set_gate(gate)
   Probe.fire()

@@ -49,3 +49,57 @@ test "four short windows are moved from sound metal, and none from a dry spot" {
     expect bench.samples_moved == samples
   }
 }
+
+// Sounds bare metal whose first four peaks are given, so that each limit can be met exactly.
+fn sound_peaks(face: i8, surface: i8, back: i8, spacing: Int = 100, between: i8 = 0) -> Sounding {
+  with Probe = Bench.new(Panel.uniform(1, 1, Site { metal: 1580 }), 1) {
+    with Probe = ScriptedPeaks {
+      script: [
+        Peak { address: 64, level: face },
+        Peak { address: 64, level: surface },
+        Peak { address: 64 + spacing, level: back },
+        Peak { address: 79, level: between },
+      ],
+    } {
+      sound(:panel(Spot { column: 1, row: 1 }))
+    }
+  }
+}
+
+type ScriptedPeaks { script: List<Peak>, shots: Size = 0 }
+
+ScriptedPeaks is Probe {
+  forward place, set_gain, set_gate, transfer
+
+  fn fire(edit self) {
+    @shots += 1
+    Probe.fire()
+  }
+
+  fn peak(self) -> Peak { @script.get(@shots - 1) else Probe.peak() }
+}
+
+test "contact is poor if the surface's echo is weak or inverted" {
+  expect sound_peaks(face: 0, surface: 45, back: -50) is :train(_)
+  expect sound_peaks(face: 0, surface: each(44, 0, -100), back: -50) is :poor_contact
+}
+
+test "contact is poor if the face's echo is four fifths of the surface's" {
+  expect sound_peaks(face: -39, surface: 50, back: -50) is :train(_)
+  expect sound_peaks(face: -40, surface: 50, back: -50) is :poor_contact
+}
+
+test "contact is poor if the back echo is faint or upright" {
+  expect sound_peaks(face: 0, surface: 70, back: -8) is :train(_)
+  expect sound_peaks(face: 0, surface: 70, back: each(-7, 50)) is :poor_contact
+}
+
+test "crowded echoes are too close to time, or poor contact if the face is heard as well" {
+  expect sound_peaks(face: -16, surface: 70, back: -50, spacing: 31) is :train(_)
+  expect sound_peaks(face: -15, surface: 70, back: -50, spacing: 30) is :too_close
+  expect sound_peaks(face: -16, surface: 70, back: -50, spacing: 30) is :poor_contact
+  expect sound_peaks(face: 0, surface: 70, back: -60, between: 19) is :train(_)
+  expect sound_peaks(face: 0, surface: 70, back: -60, between: each(20, -20)) is :too_close
+  expect sound_peaks(face: 0, surface: 70, back: -20, between: 11) is :train(_)
+  expect sound_peaks(face: 0, surface: 70, back: -20, between: 12) is :too_close
+}
