@@ -69,6 +69,25 @@ spec fn heard_crowding() -> Bool {
         and Int(between.level).abs() >= max(Int(back.level).abs() / 3, 12)))
 }
 
+// When an echo's template starts, to the nearest sample. Echoes count from 0, and the first one is
+// taken from the middle of its window.
+spec fn echo_ps(index: Int) -> Int {
+  start = Probe.transfer.calls.get(index)?.args.start else 0
+  lag = if find_echo.calls.get(index - 1)?.result is some(some(fit)) { fit.lag } else { 8 }
+  (start + lag) * 5000
+}
+
+// True if each interval runs from one back echo to the next, each in a window of its own, starting
+// with the echo at `first`. So none is counted twice, and none is timed from the paint.
+spec fn were_measured(intervals: [Interval], first: Address) -> Bool {
+  intervals.size < Probe.transfer.calls.size
+    and Probe.transfer.calls[0].args.start == first - 20
+    and every index, interval in intervals {
+      find_echo.calls.get(index)?.result is some(some(fit))
+        and interval == echo_ps(index + 1) - echo_ps(index) + fit.fraction_ps
+    }
+}
+
 pub fn sound(target: Target) -> Sounding uses Probe {
   claim (result is :poor_contact) == heard_poor_contact()
   claim (result is :too_close) == (heard_crowding() and not heard_poor_contact())
@@ -103,6 +122,9 @@ pub fn sound(target: Target) -> Sounding uses Probe {
   }
 
   claim Probe.transfer.calls.size <= 4
+  claim if result is not :train(_) { Probe.transfer never called }
+
+  claim if result is :train(train) { were_measured(train.intervals, train.first.address) }
 
   Probe.place(target)
   face = listen(0, face_gate)
@@ -173,11 +195,21 @@ fn gain_to_target(peak: Peak) -> Gain {
 
 // Looks for each echo one spacing after the last, with the last as its template, until one is lost.
 fn follow_echoes(first: Address, spacing: Int) -> (List<Echo>, List<Interval>) {
+  claim were_measured(result.1, first)
+  claim Probe.transfer.calls.size <= 4
+
+  // An echo is looked for in the window that was just moved.
+  claim before find_echo(_, window) { last Probe.transfer returned moved and moved == window }
+
   var start: WindowStart = first - window_size / 2
   var samples = Probe.transfer(start), lag = centred
   var echoes: List<Echo> = [Echo { samples, likeness: none }]
   var intervals = List<Interval>()
-  for _ in 1..max_echoes {
+  for found in 1..max_echoes {
+    invariant Probe.transfer.calls.size == found and find_echo.calls.size == found - 1
+    invariant intervals.size == found - 1 and were_measured(intervals, first)
+    invariant echo_ps(found - 1) == (start + lag) * 5000
+
     template = template_at(samples, lag)
     start += lag - centred + spacing
     samples = Probe.transfer(start)
