@@ -2,9 +2,9 @@
 import ./agreement { agreed_interval }
 import ./calibration { Calibration }
 import ./driver { Sounding, sound }
-import ./logbook { Check, Logbook }
+import ./logbook { Check, Logbook, Row }
 import ./probe { Interval, Position, Probe, Spot, Step }
-import ./reading { judge }
+import ./reading { Reading, judge }
 
 // The echoes from the `watched` spots are kept, so that their readings can be explained.
 pub data Route {
@@ -25,7 +25,53 @@ pub table Stop    | meaning: Str {
 // `stop` says why the gauge couldn't be calibrated, if that ended the survey before its last row.
 pub data Survey { book: Logbook, stop: Stop?, evidence: Map<Spot, Evidence> = Map() }
 
+// True if the book holds every check that was made, in order, and no other.
+spec fn has_each_check(book: Logbook) -> Bool {
+  book.checks.size == read_steps.calls.size
+    and every index, check in book.checks { read_steps.calls[index].result == check }
+}
+
+// True if the row has a good check just before it, and one of the same calibration just after it.
+spec fn is_between_checks(book: Logbook, row: Row) -> Bool {
+  0 < row.checks_before < book.checks.size
+    and book.checks[row.checks_before - 1].is_good()
+    and book.checks[row.checks_before].calibration == book.checks[row.checks_before - 1].calibration
+}
+
+// True if two rows have a check between them exactly when the route asks for one.
+spec fn is_checked_on_time(book: Logbook, route: Route) -> Bool {
+  every row in 1..book.rows.size {
+    (book.rows[row - 1].checks_before < book.rows[row].checks_before)
+      == (row % route.rows_per_check == 0)
+  }
+}
+
+// True if the latest check was a good one of this calibration.
+spec fn is_ready(book: Logbook, calibration: Calibration) -> Bool {
+  book.checks.last() is some(check) and check.is_good() and check.calibration == calibration
+}
+
 pub fn run(route: Route) -> Survey uses Probe {
+  claim has_each_check(result.book)
+  claim every row in result.book.rows { is_between_checks(result.book, row) }
+  claim is_checked_on_time(result.book, route)
+
+  // The log is in the true order: a row goes in it as soon as it's read, before any other check.
+  claim before read_steps(_) { Logbook.add_row.calls.size == read_row.calls.size }
+  claim before Logbook.add_row(book, _) { book.checks.size == read_steps.calls.size }
+
+  // No row is read unless the latest check was a good one of the calibration that it's read with.
+  claim before read_row(_, _, calibration, _) {
+    last read_steps returned check and check.is_good() and check.calibration == calibration
+  }
+
+  // The survey ends early only if it says why, and never just after a good check.
+  claim result.book.rows.size <= route.rows
+  claim (result.stop is none) == (result.book.rows.size == route.rows)
+  claim if result.stop is not none and result.book.checks.last() is some(check) {
+    not check.is_good()
+  }
+
   var book = Logbook.new(), evidence = Map<Spot, Evidence>()
   scan(route, edit book, edit evidence) catch stop { return Survey { book, stop, evidence } }
 
@@ -33,15 +79,27 @@ pub fn run(route: Route) -> Survey uses Probe {
 }
 
 fn scan(route: Route, edit book: Logbook, edit evidence: Map<Spot, Evidence>) {
+  proved require book.rows.is_empty() and book.checks.is_empty()
+  claim has_each_check(book)
+  claim every row in book.rows { is_between_checks(book, row) }
+  claim is_checked_on_time(book, route)
+  claim if succeeds { book.rows.size == route.rows } else { book.rows.size < route.rows }
+  claim if fails and book.checks.last() is some(check) { not check.is_good() }
+
   var calibration = calibrate(edit book)
   for row in 1..=route.rows {
-    book.add_row(List.filled_by(route.columns, index => {
-      spot = Spot { column: index + 1, row }
-      sounding = sound(:panel(spot))
-      if route.watched.has(spot) { evidence[spot] = Evidence { sounding, calibration } }
-      judge(sounding, calibration)
-    }))
+    invariant book.rows.size == row - 1 and has_each_check(book) and is_ready(book, calibration)
+    invariant Logbook.add_row.calls.size == read_row.calls.size
+    invariant every earlier in book.rows {
+      earlier.checks_before == book.checks.size or is_between_checks(book, earlier)
+    }
 
+    invariant is_checked_on_time(book, route)
+    invariant if book.rows.last() is some(latest) {
+      (latest.checks_before < book.checks.size) == (book.rows.size % route.rows_per_check == 0)
+    }
+
+    book.add_row(read_row(route, row, calibration, edit evidence))
     if row == route.rows {
       _ = check(calibration, edit book)
     } else if row % route.rows_per_check == 0 and not check(calibration, edit book) {
@@ -50,8 +108,28 @@ fn scan(route: Route, edit book: Logbook, edit evidence: Map<Spot, Evidence>) {
   }
 }
 
+fn read_row(
+  route: Route,
+  row: Position,
+  calibration: Calibration,
+  edit evidence: Map<Spot, Evidence>,
+) -> List<Reading> {
+  List.filled_by(route.columns, index => {
+    spot = Spot { column: index + 1, row }
+    sounding = sound(:panel(spot))
+    if route.watched.has(spot) { evidence[spot] = Evidence { sounding, calibration } }
+    judge(sounding, calibration)
+  })
+}
+
 // A new calibration is checked at once, so that every row has a good check before it.
 fn calibrate(edit book: Logbook) -> Calibration {
+  claim if succeeds { is_ready(book, result) }
+  claim (fails :unsteady) == (last read_steps returned check and not check.is_good())
+  claim if succeeds {
+    time_step(:thin) returned (result.thin) and time_step(:thick) returned (result.thick)
+  }
+
   calibration =
     Calibration.from_steps(time_step(:thin), time_step(:thick)) else fail Stop.implausible
   if not check(calibration, edit book) { fail Stop.unsteady }
@@ -60,15 +138,37 @@ fn calibrate(edit book: Logbook) -> Calibration {
 }
 
 fn time_step(step: Step) -> Interval {
+  claim any sound(target) returned sounding {
+    target == :block(step)
+      and if sounding is :train(train) and agreed_interval(train.intervals) is some(interval) {
+        succeeds and result == interval
+      } else {
+        fails :unreadable_step
+      }
+  }
+
   :train(train) = sound(:block(step)) else fail Stop.unreadable_step
   agreed_interval(train.intervals) else fail Stop.unreadable_step
 }
 
 // Reads both steps, logs the result, and returns whether it was good.
 fn check(calibration: Calibration, edit book: Logbook) -> Bool {
-  thin = judge(sound(:block(:thin)), calibration)
-  thick = judge(sound(:block(:thick)), calibration)
-  outcome = Check { calibration, thin, thick }
+  outcome = read_steps(calibration)
   book.add_check(outcome)
   outcome.is_good()
+}
+
+fn read_steps(calibration: Calibration) -> Check {
+  claim result.calibration == calibration
+  claim any sound(target) returned sounding {
+    target is :block(:thin) and result.thin == judge(sounding, calibration)
+  }
+
+  claim any sound(target) returned sounding {
+    target is :block(:thick) and result.thick == judge(sounding, calibration)
+  }
+
+  thin = judge(sound(:block(:thin)), calibration)
+  thick = judge(sound(:block(:thick)), calibration)
+  Check { calibration, thin, thick }
 }
