@@ -51,7 +51,38 @@ spec fn is_ready(book: Logbook, calibration: Calibration) -> Bool {
   book.checks.last() is some(check) and check.is_good() and check.calibration == calibration
 }
 
+// True if the book's reading for the spot is the verdict on this sounding, by the calibration of
+// the check before its row.
+spec fn has_verdict(book: Logbook, spot: Spot, sounding: Sounding) -> Bool {
+  book.rows.get(spot.row - 1) is some(row)
+    and book.checks.get(row.checks_before - 1) is some(check)
+    and row.readings.get(spot.column - 1) is some(reading)
+    and reading == judge(sounding, check.calibration)
+}
+
+spec fn has_each_verdict(book: Logbook) -> Bool {
+  every sound(target) returned sounding {
+    if target is :panel(spot) { has_verdict(book, spot, sounding) }
+  }
+}
+
+spec fn was_sounded(column: Int, row: Int) -> Bool {
+  any sound(target) returned _ {
+    target is :panel(spot) and spot.column == column and spot.row == row
+  }
+}
+
+// True if each row is whole, and none of its readings was made up.
+spec fn was_all_sounded(book: Logbook, route: Route) -> Bool {
+  every down, row in book.rows {
+    row.readings.size == route.columns
+      and every column in 1..=route.columns { was_sounded(column, down + 1) }
+  }
+}
+
 pub fn run(route: Route) -> Survey uses Probe {
+  claim has_each_verdict(result.book) and was_all_sounded(result.book, route)
+
   claim has_each_check(result.book)
   claim every row in result.book.rows { is_between_checks(result.book, row) }
   claim is_checked_on_time(result.book, route)
@@ -80,6 +111,7 @@ pub fn run(route: Route) -> Survey uses Probe {
 
 fn scan(route: Route, edit book: Logbook, edit evidence: Map<Spot, Evidence>) {
   proved require book.rows.is_empty() and book.checks.is_empty()
+  claim has_each_verdict(book) and was_all_sounded(book, route)
   claim has_each_check(book)
   claim every row in book.rows { is_between_checks(book, row) }
   claim is_checked_on_time(book, route)
@@ -94,6 +126,7 @@ fn scan(route: Route, edit book: Logbook, edit evidence: Map<Spot, Evidence>) {
       earlier.checks_before == book.checks.size or is_between_checks(book, earlier)
     }
 
+    invariant has_each_verdict(book) and was_all_sounded(book, route)
     invariant is_checked_on_time(book, route)
     invariant if book.rows.last() is some(latest) {
       (latest.checks_before < book.checks.size) == (book.rows.size % route.rows_per_check == 0)
@@ -108,22 +141,56 @@ fn scan(route: Route, edit book: Logbook, edit evidence: Map<Spot, Evidence>) {
   }
 }
 
+// True if every sounding was of a spot in this row, and the verdict on it is in that spot's place.
+spec fn are_verdicts(readings: [Reading], row: Position, calibration: Calibration) -> Bool {
+  every sound(target) returned sounding {
+    target is :panel(spot)
+      and spot.row == row
+      and readings.get(spot.column - 1) is some(reading)
+      and reading == judge(sounding, calibration)
+  }
+}
+
 fn read_row(
   route: Route,
   row: Position,
   calibration: Calibration,
   edit evidence: Map<Spot, Evidence>,
 ) -> List<Reading> {
-  List.filled_by(route.columns, index => {
+  claim result.size == route.columns
+  claim every column in 1..=route.columns { was_sounded(column, row) }
+  claim are_verdicts(result, row, calibration)
+
+  var readings = List<Reading>()
+  readings.reserve(route.columns)
+  for index in 0..route.columns {
+    invariant readings.size == index and are_verdicts(readings, row, calibration)
+    invariant every column in 1..=index { was_sounded(column, row) }
+
     spot = Spot { column: index + 1, row }
     sounding = sound(:panel(spot))
     if route.watched.has(spot) { evidence[spot] = Evidence { sounding, calibration } }
-    judge(sounding, calibration)
-  })
+    readings.push(judge(sounding, calibration))
+  }
+
+  readings
+}
+
+spec fn sounded_only_steps() -> Bool {
+  every sound(target) returned _ { target is :block(_) }
 }
 
 // A new calibration is checked at once, so that every row has a good check before it.
 fn calibrate(edit book: Logbook) -> Calibration {
+  claim book.rows == old book.rows and sounded_only_steps()
+  claim if last read_steps returned check {
+    read_steps.calls.size == 1
+      and book.checks == old book.checks + [check]
+      and succeeds == check.is_good()
+  } else {
+    read_steps never called and book.checks == old book.checks and fails
+  }
+
   claim if succeeds { is_ready(book, result) }
   claim (fails :unsteady) == (last read_steps returned check and not check.is_good())
   claim if succeeds {
@@ -153,6 +220,13 @@ fn time_step(step: Step) -> Interval {
 
 // Reads both steps, logs the result, and returns whether it was good.
 fn check(calibration: Calibration, edit book: Logbook) -> Bool {
+  claim book.rows == old book.rows and sounded_only_steps()
+  claim read_steps.calls.size == 1
+  claim last read_steps returned outcome
+    and outcome.calibration == calibration
+    and book.checks == old book.checks + [outcome]
+    and result == outcome.is_good()
+
   outcome = read_steps(calibration)
   book.add_check(outcome)
   outcome.is_good()
