@@ -74,8 +74,13 @@ fn title(plan: Plan) -> Text {
   "Panel {plan.seed}: {plan.columns} x {plan.rows} spots, {skin}\n"
 }
 
+// Nothing else reads the slow capture memory, so the survey's limit holds for the whole program.
+claim never uses Probe except [survey.run]
+
 // Returns 1 if a calibration or a check failed.
 fn main() -> u8 {
+  claim survey.run.calls.size <= 1
+
   options = cli.read<Options>("skingauge") catch e { return cli.report(e) }
   plan = options.plan()
   route = options.route()

@@ -66,22 +66,22 @@ spec fn has_each_verdict(book: Logbook) -> Bool {
   }
 }
 
-spec fn was_sounded(column: Int, row: Int) -> Bool {
-  any sound(target) returned _ {
-    target is :panel(spot) and spot.column == column and spot.row == row
+// True if every spot in this rectangle was sounded, so that no reading there was made up.
+spec fn was_all_sounded(top: Int, bottom: Int, columns: Int) -> Bool {
+  every spot: Spot {
+    if top <= spot.row <= bottom and spot.column <= columns { sound(:panel(spot)) returned _ }
   }
 }
 
-// True if each row is whole, and none of its readings was made up.
-spec fn was_all_sounded(book: Logbook, route: Route) -> Bool {
-  every down, row in book.rows {
-    row.readings.size == route.columns
-      and every column in 1..=route.columns { was_sounded(column, down + 1) }
-  }
+// This allows for a calibration before each check, but not for one that came to nothing.
+spec fn most_soundings(book: Logbook, route: Route) -> Int {
+  book.rows.size * route.columns + 4 * book.checks.size
 }
 
 pub fn run(route: Route) -> Survey uses Probe {
-  claim has_each_verdict(result.book) and was_all_sounded(result.book, route)
+  claim has_each_verdict(result.book)
+  claim was_all_sounded(1, result.book.rows.size, route.columns)
+  claim every row in result.book.rows { row.readings.size == route.columns }
 
   claim has_each_check(result.book)
   claim every row in result.book.rows { is_between_checks(result.book, row) }
@@ -103,6 +103,12 @@ pub fn run(route: Route) -> Survey uses Probe {
     not check.is_good()
   }
 
+  // Windows are moved only by a sounding, which moves at most four. There's one sounding for each
+  // spot, and two for each check and each calibration.
+  claim never uses Probe except [sound]
+  claim sound.calls.size <= most_soundings(result.book, route) + 2
+  claim result.book.checks.size <= 2 * result.book.rows.size + 1
+
   var book = Logbook.new(), evidence = Map<Spot, Evidence>()
   scan(route, edit book, edit evidence) catch stop { return Survey { book, stop, evidence } }
 
@@ -111,11 +117,15 @@ pub fn run(route: Route) -> Survey uses Probe {
 
 fn scan(route: Route, edit book: Logbook, edit evidence: Map<Spot, Evidence>) {
   proved require book.rows.is_empty() and book.checks.is_empty()
-  claim has_each_verdict(book) and was_all_sounded(book, route)
+  claim has_each_verdict(book)
+  claim was_all_sounded(1, book.rows.size, route.columns)
+  claim every line in book.rows { line.readings.size == route.columns }
   claim has_each_check(book)
   claim every row in book.rows { is_between_checks(book, row) }
   claim is_checked_on_time(book, route)
   claim if succeeds { book.rows.size == route.rows } else { book.rows.size < route.rows }
+  claim sound.calls.size <= most_soundings(book, route) + 2
+  claim book.checks.size <= 2 * book.rows.size + 1
   claim if fails and book.checks.last() is some(check) { not check.is_good() }
 
   var calibration = calibrate(edit book)
@@ -126,7 +136,10 @@ fn scan(route: Route, edit book: Logbook, edit evidence: Map<Spot, Evidence>) {
       earlier.checks_before == book.checks.size or is_between_checks(book, earlier)
     }
 
-    invariant has_each_verdict(book) and was_all_sounded(book, route)
+    invariant has_each_verdict(book)
+    invariant was_all_sounded(1, book.rows.size, route.columns)
+    invariant every line in book.rows { line.readings.size == route.columns }
+    invariant sound.calls.size <= most_soundings(book, route) and book.checks.size < 2 * row
     invariant is_checked_on_time(book, route)
     invariant if book.rows.last() is some(latest) {
       (latest.checks_before < book.checks.size) == (book.rows.size % route.rows_per_check == 0)
@@ -157,15 +170,16 @@ fn read_row(
   calibration: Calibration,
   edit evidence: Map<Spot, Evidence>,
 ) -> List<Reading> {
-  claim result.size == route.columns
-  claim every column in 1..=route.columns { was_sounded(column, row) }
+  claim result.size == route.columns and sound.calls.size == route.columns
+  claim was_all_sounded(row, row, route.columns)
   claim are_verdicts(result, row, calibration)
 
   var readings = List<Reading>()
   readings.reserve(route.columns)
   for index in 0..route.columns {
     invariant readings.size == index and are_verdicts(readings, row, calibration)
-    invariant every column in 1..=index { was_sounded(column, row) }
+    invariant sound.calls.size == index
+    invariant was_all_sounded(row, row, index)
 
     spot = Spot { column: index + 1, row }
     sounding = sound(:panel(spot))
@@ -183,6 +197,7 @@ spec fn sounded_only_steps() -> Bool {
 // A new calibration is checked at once, so that every row has a good check before it.
 fn calibrate(edit book: Logbook) -> Calibration {
   claim book.rows == old book.rows and sounded_only_steps()
+  claim sound.calls.size <= 2 + 2 * (book.checks.size - old book.checks.size)
   claim if last read_steps returned check {
     read_steps.calls.size == 1
       and book.checks == old book.checks + [check]
@@ -221,7 +236,7 @@ fn time_step(step: Step) -> Interval {
 // Reads both steps, logs the result, and returns whether it was good.
 fn check(calibration: Calibration, edit book: Logbook) -> Bool {
   claim book.rows == old book.rows and sounded_only_steps()
-  claim read_steps.calls.size == 1
+  claim read_steps.calls.size == 1 and sound.calls.size == 2
   claim last read_steps returned outcome
     and outcome.calibration == calibration
     and book.checks == old book.checks + [outcome]

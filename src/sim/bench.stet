@@ -32,6 +32,7 @@ pub type Bench {
   gate: Gate = Gate { from: 0, to: memory_size - 1 },
   latest: (Shot, Gate)? = none,
 }
+  claim every method except [transfer] { @samples_moved == old @samples_moved }
 
 pub fn Bench.new(take panel: Panel, seed: u32, mishap: Mishap? = none) -> Bench {
   Bench { panel, mishap, rng: random.stream(seed, 1) }
@@ -76,6 +77,8 @@ pub Bench is Probe {
   }
 
   fn transfer(edit self, start: WindowStart) -> Window {
+    claim @samples_moved == old @samples_moved + 40
+
     (shot, _) = @latest else panic("the capture memory was read before a shot at this place")
     @samples_moved += window_size
     shot.window(@arrivals, start)
