@@ -2,8 +2,16 @@
 
 pub type Microns = Int where 0 <= it <= 100_000
 
+// A thickness to the nearest 0.01 mm, digit by digit.
+pub spec fn mm_digits(microns: Int) -> [u8] {
+  rounded = microns + 5
+  "{rounded / 1000}.{rounded / 100 % 10}{rounded / 10 % 10}".bytes
+}
+
 // The gauge is good to about 0.01 mm, so that's all that a reading shows.
 pub fn mm(microns: Microns) -> Text {
+  claim result.bytes == mm_digits(microns)
+
   hundredths = (microns + 5) / 10
   "{hundredths / 100}.{(hundredths % 100).zero_pad(2)}"
 }
