@@ -1,10 +1,10 @@
 // Words what a survey found: its calibration checks, and a summary of its readings.
 import ./calibration { Calibration }
-import ./logbook { Check, Logbook, check_tolerance }
+import ./logbook { Check, Logbook, Row, check_tolerance }
 import ./probe { Spot, Step, memory_size }
 import ./reading { Reading }
 import ./survey { Survey }
-import ./units { Microns, exact_mm, mm }
+import ./units { Microns, exact_mm, mm, mm_digits }
 
 pub fn checks(survey: Survey) -> Text {
   book = survey.book
@@ -61,11 +61,76 @@ data Tally {
   thinnest: (Microns, Spot)? = none,
 }
 
+spec type Kind = trusted | doubtful | unmeasured | suspect
+
+spec fn kind_of(reading: Reading, is_suspect: Bool) -> Kind {
+  if reading is :unmeasured { return :unmeasured }
+  if is_suspect { :suspect } else if reading is :thickness(_) { :trusted } else { :doubtful }
+}
+
+spec fn count_in(readings: [Reading], is_suspect: Bool, kind: Kind) -> Int {
+  readings.count(reading => kind_of(reading, is_suspect) == kind)
+}
+
+// The spots of one kind in the book's first `rows` rows.
+spec fn spots_of(book: Logbook, rows: Int, kind: Kind) -> Int {
+  row = book.rows.get(rows - 1) else return 0
+  spots_of(book, rows - 1, kind) + count_in(row.readings, book.is_suspect(row), kind)
+}
+
+spec fn Tally.count(self, kind: Kind) -> Int {
+  match kind {
+    :trusted => @trusted
+    :doubtful => @doubtful
+    :unmeasured => @unmeasured
+    :suspect => @suspect
+  }
+}
+
+// True if the book has this thickness at this spot, in a row that isn't suspect.
+spec fn is_trusted(book: Logbook, metal: Microns, spot: Spot) -> Bool {
+  book.rows.get(spot.row - 1) is some(row)
+    and not book.is_suspect(row)
+    and row.readings.get(spot.column - 1) is some(:thickness(read))
+    and read == metal
+}
+
+// True if the tally's thinnest reading is no thicker than any of these.
+spec fn Tally.covers(self, readings: [Reading]) -> Bool {
+  every reading in readings {
+    if reading is :thickness(metal) { @thinnest is some((least, _)) and least <= metal }
+  }
+}
+
 fn tally(book: Logbook) -> Tally {
+  claim every kind: Kind { result.count(kind) == spots_of(book, book.rows.size, kind) }
+
+  // The thinnest reading is a trusted one, and no trusted one is thinner.
+  claim if result.thinnest is some((metal, spot)) { is_trusted(book, metal, spot) }
+  claim every row in book.rows { book.is_suspect(row) or result.covers(row.readings) }
+
   var counts = Tally {}
   for down, row in book.rows {
+    invariant every kind: Kind { counts.count(kind) == spots_of(book, down, kind) }
+    invariant if counts.thinnest is some((metal, spot)) { is_trusted(book, metal, spot) }
+    invariant every done in book.rows[..down] {
+      book.is_suspect(done) or counts.covers(done.readings)
+    }
+
     is_suspect = book.is_suspect(row)
     for across, reading in row.readings {
+      invariant every kind: Kind {
+        counts.count(kind)
+          == spots_of(book, down, kind) + count_in(row.readings[..across], is_suspect, kind)
+      }
+
+      invariant if counts.thinnest is some((metal, spot)) { is_trusted(book, metal, spot) }
+      invariant every done in book.rows[..down] {
+        book.is_suspect(done) or counts.covers(done.readings)
+      }
+
+      invariant is_suspect or counts.covers(row.readings[..across])
+
       match reading {
         :unmeasured => counts.unmeasured += 1
         _ if is_suspect => counts.suspect += 1
@@ -82,7 +147,35 @@ fn tally(book: Logbook) -> Tally {
   counts
 }
 
+spec fn counts_line(book: Logbook, spots: Int) -> [u8] {
+  trusted = decimal_with_commas(spots_of(book, book.rows.size, :trusted))
+  doubtful = decimal_with_commas(spots_of(book, book.rows.size, :doubtful))
+  unmeasured = decimal_with_commas(spots_of(book, book.rows.size, :unmeasured))
+  suspect = decimal_with_commas(spots_of(book, book.rows.size, :suspect))
+  unread = spots - book.rows.sum(row => row.readings.size)
+  "Spots: "
+    + trusted
+    + " trusted, "
+    + doubtful
+    + " doubtful, "
+    + unmeasured
+    + " unmeasured, "
+    + suspect
+    + " suspect"
+    + if unread > 0 { ", " + decimal_with_commas(unread) + " not scanned\n" } else { "\n" }
+}
+
+spec fn thinnest_lines(counts: Tally, spots: Int) -> [u8] {
+  some((metal, spot)) = counts.thinnest else return []
+  "Thinnest trusted reading: "
+    + mm_digits(metal)
+    + " mm, at column {spot.column}, row {spot.row}\n"
+    + if counts.trusted < spots { "Any spot that isn't trusted may be thinner.\n" } else { "" }
+}
+
 pub fn summary(book: Logbook, spots: Size) -> Text {
+  claim result.bytes == counts_line(book, spots) + thinnest_lines(tally(book), spots)
+
   counts = tally(book)
   unread = spots - book.rows.sum(row => row.readings.size)
   var text =
