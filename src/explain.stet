@@ -1,16 +1,46 @@
 // Shows a trainee the echoes behind one spot's reading.
 import ./calibration { Calibration }
 import ./driver { Train }
+import ./logbook { Logbook }
 import ./probe { Interval, Spot, Window, face_address, sample_ps }
 import ./reading { Reading }
 import ./report { entry }
 import ./survey { Survey }
-import ./units { mm }
+import ./units { mm, mm_digits }
 
 // An odd number puts silence in the middle of a bar, where noise can't make it flicker.
 const bars: [Str; 7] = ["▁", "▂", "▃", "▄", "▅", "▆", "▇"]
 
+// An explanation's first line, which has the book's reading and says if the book suspects it.
+spec fn heading(book: Logbook, at: Spot) -> [u8] {
+  row = book.rows.get(at.row - 1) else return []
+  reading = row.readings.get(at.column - 1) else return []
+  "Column {at.column}, row {at.row}: "
+    + verdict_words(reading)
+    + if book.is_suspect(row) { " (suspect row)\n" } else { "\n" }
+}
+
+spec fn verdict_words(reading: Reading) -> [u8] {
+  match reading {
+    :thickness(metal) => mm_digits(metal) + " mm"
+    :doubtful(doubt) => "doubtful, as {doubt.meaning}"
+    :unmeasured => "unmeasured, as the contact was poor or no echo came from the back"
+  }
+}
+
 pub fn spot(found: Survey, at: Spot) -> Text {
+  claim if found.evidence.has(at) {
+    heading(found.book, at).is_prefix_of(result.bytes)
+  } else {
+    result == "Column {at.column}, row {at.row}: not scanned\n"
+  }
+
+  // The echoes are this spot's, and no figure in millimetres is given unless it has a thickness.
+  claim before workings(train) { found.evidence.get(at)?.sounding == :train(train) }
+  claim before mm(_) {
+    found.book.rows.get(at.row - 1)?.readings.get(at.column - 1) is some(:thickness(_))
+  }
+
   title = "Column {at.column}, row {at.row}"
   evidence = found.evidence.get(at) else return "{title}: not scanned\n"
 
@@ -27,6 +57,8 @@ pub fn spot(found: Survey, at: Spot) -> Text {
 }
 
 fn verdict(reading: Reading) -> Text {
+  claim result.bytes == verdict_words(reading)
+
   match reading {
     :thickness(metal) => "{mm(metal)} mm"
     :doubtful(doubt) => "doubtful, as {doubt.meaning}"

@@ -25,11 +25,8 @@ pub table Stop    | meaning: Str {
 // `stop` says why the gauge couldn't be calibrated, if that ended the survey before its last row.
 pub data Survey { book: Logbook, stop: Stop?, evidence: Map<Spot, Evidence> = Map() }
 
-// True if the book holds every check that was made, in order, and no other.
-spec fn has_each_check(book: Logbook) -> Bool {
-  book.checks.size == read_steps.calls.size
-    and every index, check in book.checks { read_steps.calls[index].result == check }
-}
+// Every check that has been made, in order.
+spec fn checks_made() -> [Check] { read_steps.calls.filter_map(call => call.result) }
 
 // True if the row has a good check just before it, and one of the same calibration just after it.
 spec fn is_between_checks(book: Logbook, row: Row) -> Bool {
@@ -73,6 +70,17 @@ spec fn was_all_sounded(top: Int, bottom: Int, columns: Int) -> Bool {
   }
 }
 
+// True if there's evidence for just the watched spots in the first `rows` rows, and it's their own.
+spec fn has_evidence(evidence: Map<Spot, Evidence>, route: Route, rows: Int) -> Bool {
+  every spot: Spot {
+    if route.watched.has(spot) and spot.row <= rows and spot.column <= route.columns {
+      evidence.get(spot) is some(kept) and sound(:panel(spot)) returned (kept.sounding)
+    } else {
+      evidence.get(spot) is none
+    }
+  }
+}
+
 // This allows for a calibration before each check, but not for one that came to nothing.
 spec fn most_soundings(book: Logbook, route: Route) -> Int {
   book.rows.size * route.columns + 4 * book.checks.size
@@ -82,14 +90,15 @@ pub fn run(route: Route) -> Survey uses Probe {
   claim has_each_verdict(result.book)
   claim was_all_sounded(1, result.book.rows.size, route.columns)
   claim every row in result.book.rows { row.readings.size == route.columns }
+  claim has_evidence(result.evidence, route, result.book.rows.size)
 
-  claim has_each_check(result.book)
+  claim result.book.checks == checks_made()
   claim every row in result.book.rows { is_between_checks(result.book, row) }
   claim is_checked_on_time(result.book, route)
 
   // The log is in the true order: a row goes in it as soon as it's read, before any other check.
   claim before read_steps(_) { Logbook.add_row.calls.size == read_row.calls.size }
-  claim before Logbook.add_row(book, _) { book.checks.size == read_steps.calls.size }
+  claim before Logbook.add_row(book, _) { book.checks == checks_made() }
 
   // No row is read unless the latest check was a good one of the calibration that it's read with.
   claim before read_row(_, _, calibration, _) {
@@ -116,11 +125,12 @@ pub fn run(route: Route) -> Survey uses Probe {
 }
 
 fn scan(route: Route, edit book: Logbook, edit evidence: Map<Spot, Evidence>) {
-  proved require book.rows.is_empty() and book.checks.is_empty()
+  proved require book.rows.is_empty() and book.checks.is_empty() and evidence.is_empty()
   claim has_each_verdict(book)
   claim was_all_sounded(1, book.rows.size, route.columns)
   claim every line in book.rows { line.readings.size == route.columns }
-  claim has_each_check(book)
+  claim has_evidence(evidence, route, book.rows.size)
+  claim book.checks == checks_made()
   claim every row in book.rows { is_between_checks(book, row) }
   claim is_checked_on_time(book, route)
   claim if succeeds { book.rows.size == route.rows } else { book.rows.size < route.rows }
@@ -130,7 +140,9 @@ fn scan(route: Route, edit book: Logbook, edit evidence: Map<Spot, Evidence>) {
 
   var calibration = calibrate(edit book)
   for row in 1..=route.rows {
-    invariant book.rows.size == row - 1 and has_each_check(book) and is_ready(book, calibration)
+    invariant book.rows.size == row - 1
+      and book.checks == checks_made()
+      and is_ready(book, calibration)
     invariant Logbook.add_row.calls.size == read_row.calls.size
     invariant every earlier in book.rows {
       earlier.checks_before == book.checks.size or is_between_checks(book, earlier)
@@ -140,6 +152,7 @@ fn scan(route: Route, edit book: Logbook, edit evidence: Map<Spot, Evidence>) {
     invariant was_all_sounded(1, book.rows.size, route.columns)
     invariant every line in book.rows { line.readings.size == route.columns }
     invariant sound.calls.size <= most_soundings(book, route) and book.checks.size < 2 * row
+    invariant has_evidence(evidence, route, book.rows.size)
     invariant is_checked_on_time(book, route)
     invariant if book.rows.last() is some(latest) {
       (latest.checks_before < book.checks.size) == (book.rows.size % route.rows_per_check == 0)
@@ -164,6 +177,23 @@ spec fn are_verdicts(readings: [Reading], row: Position, calibration: Calibratio
   }
 }
 
+// True if the watched spots in the row's first `columns` got their soundings, and no other changed.
+spec fn adds_evidence(
+  had: Map<Spot, Evidence>,
+  has: Map<Spot, Evidence>,
+  route: Route,
+  row: Position,
+  columns: Int,
+) -> Bool {
+  every spot: Spot {
+    if route.watched.has(spot) and spot.row == row and spot.column <= columns {
+      has.get(spot) is some(kept) and sound(:panel(spot)) returned (kept.sounding)
+    } else {
+      has.get(spot) == had.get(spot)
+    }
+  }
+}
+
 fn read_row(
   route: Route,
   row: Position,
@@ -173,6 +203,7 @@ fn read_row(
   claim result.size == route.columns and sound.calls.size == route.columns
   claim was_all_sounded(row, row, route.columns)
   claim are_verdicts(result, row, calibration)
+  claim adds_evidence(old evidence, evidence, route, row, route.columns)
 
   var readings = List<Reading>()
   readings.reserve(route.columns)
@@ -180,6 +211,7 @@ fn read_row(
     invariant readings.size == index and are_verdicts(readings, row, calibration)
     invariant sound.calls.size == index
     invariant was_all_sounded(row, row, index)
+    invariant adds_evidence(old evidence, evidence, route, row, index)
 
     spot = Spot { column: index + 1, row }
     sounding = sound(:panel(spot))
@@ -196,18 +228,23 @@ spec fn sounded_only_steps() -> Bool {
 
 // A new calibration is checked at once, so that every row has a good check before it.
 fn calibrate(edit book: Logbook) -> Calibration {
-  claim book.rows == old book.rows and sounded_only_steps()
-  claim sound.calls.size <= 2 + 2 * (book.checks.size - old book.checks.size)
-  claim if last read_steps returned check {
-    read_steps.calls.size == 1
+  claim book.rows == old book.rows
+  claim if succeeds or fails :unsteady {
+    book.checks.last() is some(check)
       and book.checks == old book.checks + [check]
       and succeeds == check.is_good()
   } else {
-    read_steps never called and book.checks == old book.checks and fails
+    book.checks == old book.checks
   }
 
   claim if succeeds { is_ready(book, result) }
-  claim (fails :unsteady) == (last read_steps returned check and not check.is_good())
+  claim if succeeds {
+    last read_steps returned check and book.checks.last() == check
+  }
+
+  claim book.checks == old book.checks + checks_made()
+  claim sound.calls.size <= 2 + 2 * (book.checks.size - old book.checks.size)
+    and sounded_only_steps()
   claim if succeeds {
     time_step(:thin) returned (result.thin) and time_step(:thick) returned (result.thick)
   }
@@ -235,12 +272,15 @@ fn time_step(step: Step) -> Interval {
 
 // Reads both steps, logs the result, and returns whether it was good.
 fn check(calibration: Calibration, edit book: Logbook) -> Bool {
-  claim book.rows == old book.rows and sounded_only_steps()
-  claim read_steps.calls.size == 1 and sound.calls.size == 2
-  claim last read_steps returned outcome
-    and outcome.calibration == calibration
+  claim book.rows == old book.rows
+  claim book.checks.last() is some(outcome)
     and book.checks == old book.checks + [outcome]
+    and outcome.calibration == calibration
     and result == outcome.is_good()
+
+  claim book.checks == old book.checks + checks_made()
+  claim sound.calls.size == 2 and sounded_only_steps()
+  claim last read_steps returned outcome and book.checks.last() == outcome
 
   outcome = read_steps(calibration)
   book.add_check(outcome)
