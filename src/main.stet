@@ -6,7 +6,7 @@ import ./probe { Position, Probe, Spot }
 import ./report
 import ./sim/bench { Bench, Fault, Mishap }
 import ./sim/panel { Panel, Plan }
-import ./survey { Route }
+import ./survey { Route, Survey }
 import ./truth
 import ./units { mm }
 
@@ -74,6 +74,31 @@ fn title(plan: Plan) -> Text {
   "Panel {plan.seed}: {plan.columns} x {plan.rows} spots, {skin}\n"
 }
 
+// The parts of the output, which have a blank line between them.
+fn sections(options: Options, found: Survey, bench: Bench) -> List<Text> {
+  claim result.size >= 5 + options.explain.size
+  claim result[1] == options.layout().draw(found.book, options.rows)
+  claim result[3] == report.checks(found)
+  claim result[4].starts_with(report.summary(found.book, options.columns * options.rows))
+  claim every index, spot in options.route().watched {
+    result[5 + index] == explain.spot(found, spot)
+  }
+
+  layout = options.layout()
+  var parts: List<Text> = [
+    title(options.plan()),
+    layout.draw(found.book, options.rows),
+    layout.legend(),
+    report.checks(found),
+    report.summary(found.book, options.columns * options.rows)
+      + report.transfers(bench.samples_moved, bench.placements),
+  ]
+  parts.append(options.route().watched.map(spot => explain.spot(found, spot)))
+  if options.truth { parts.push(truth.compare(bench.panel, found.book, layout)) }
+
+  parts
+}
+
 // Nothing else reads the slow capture memory, so the survey's limit holds for the whole program.
 claim never uses Probe except [survey.run]
 
@@ -81,27 +106,28 @@ claim never uses Probe except [survey.run]
 fn main() -> u8 {
   claim survey.run.calls.size <= 1
 
-  options = cli.read<Options>("skingauge") catch e { return cli.report(e) }
-  plan = options.plan()
-  route = options.route()
-  var bench = Bench.new(Panel.generate(plan), plan.seed, options.mishap())
-  found = with Probe = edit bench { survey.run(route) }
-
-  layout = options.layout()
-  var sections: List<Text> = [
-    title(plan),
-    layout.draw(found.book, plan.rows),
-    layout.legend(),
-    report.checks(found),
-    report.summary(found.book, plan.columns * plan.rows)
-      + report.transfers(bench.samples_moved, bench.placements),
-  ]
-  for spot in route.watched { sections.push(explain.spot(found, spot)) }
-  if options.truth {
-    sections.push(truth.compare(bench.panel, found.book, layout))
+  // What's printed is the report on the survey that was run.
+  claim before sections(_, shown, _) { last survey.run returned found and identical(shown, found) }
+  claim before Console.print(text) {
+    last sections returned parts and text == parts.join("\n").trim_end()
   }
 
-  Console.print(sections.join("\n").trim_end())
+  claim survey.run never called or Console.print called
+
+  claim every survey.run(_) returned found {
+    result
+      == if found.stop is not none or found.book.checks.any(check => not check.is_good()) {
+        1
+      } else {
+        0
+      }
+  }
+
+  options = cli.read<Options>("skingauge") catch e { return cli.report(e) }
+  plan = options.plan()
+  var bench = Bench.new(Panel.generate(plan), plan.seed, options.mishap())
+  found = with Probe = edit bench { survey.run(options.route()) }
+  Console.print(sections(options, found, bench).join("\n").trim_end())
 
   if found.stop is none and found.book.checks.all(check => check.is_good()) { 0 } else { 1 }
 }
