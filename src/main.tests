@@ -85,3 +85,61 @@ test "a value out of range is refused" with scenarios {
     }
   })
 }
+
+// The rows that the calibration log calls suspect, from lines that end as "rows 5-8 are suspect".
+fn rows_failed_in_log(output: Str) -> List<Int> {
+  var rows = List<Int>()
+  for line in output.lines() {
+    (_, some(ending)) = line.cut_text("FAILED: ") else continue
+    (first, last) = ending.words().list()[1].cut('-')
+    for row in number(first)..=number(last else first) { rows.push(row) }
+  }
+
+  rows
+}
+
+fn number(digits: Str) -> Int {
+  digits.replace(".", "").to_int() else panic("that's no number")
+}
+
+// The cells of one row of a `--numbers` map that's six spots wide.
+fn cells(line: Str) -> List<Text> {
+  List.filled_by(6, index => copy line.pad_end(36)[6 + 5 * index..][..5])
+}
+
+// This reads only what's printed, as a trainee would, and compares it with the true panel below it.
+test "the map, the log, the summary and the exit code tell one true story" with scenarios {
+  fault = each("drift", "knock", "cable")
+  (fault_row, check_every) = each((1, 1), (4, 3), (6, 4), (9, 4), (2, 9))
+  with_tool(() => {
+    result = run_command(
+      "--nominal 5 --columns 6 --rows 9 --numbers --truth --fault {fault} --fault-row {fault_row} --check-every {check_every}"
+    )
+    lines = result.stdout.lines()
+    truth_at = lines.find("The true panel, which the gauge never sees") else panic("it's asked for")
+    failed = rows_failed_in_log(result.stdout)
+    expect result.exit_code == if failed.is_empty() { 0 } else { 1 }
+    if fault != "drift" { expect failed.has(fault_row) }
+
+    var trusted = 0, suspect = 0
+    for row in 1..=9 {
+      line = lines[2 + row]
+      expect line.ends_with("  suspect") == failed.has(row)
+      if line.ends_with("not scanned") { continue }
+
+      true_cells = cells(lines[truth_at + 2 + row])
+      for column, cell in cells(line) {
+        expect cell.ends_with("!") == (failed.has(row) and cell != "  x  ")
+        if cell.ends_with("!") {
+          suspect += 1
+        } else if cell.contains(".") {
+          trusted += 1
+          expect (number(cell.trim()) - number(true_cells[column].trim())).abs() <= 5
+        }
+      }
+    }
+
+    expect result.stdout.contains("Spots: {trusted} trusted, ")
+    expect result.stdout.contains(" unmeasured, {suspect} suspect")
+  })
+}
