@@ -27,6 +27,10 @@ pub fn Calibration.thickness(self, interval: Interval) -> Microns {
   claim if interval == @thin { result == 1000 }
   claim if interval == @thick { result == 5000 }
 
+  // Any other interval reads as on the line through those two, or less than a micron under it.
+  claim (result - 1000) * (@thick - @thin) <= (interval - @thin) * 4000
+  claim (interval - @thin) * 4000 < (result - 999) * (@thick - @thin)
+
   Step.thin.thickness + ((interval - @thin) * step_height).floor_div(@thick - @thin)
 }
 
