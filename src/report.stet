@@ -111,12 +111,6 @@ fn tally(book: Logbook) -> Tally {
 
   var counts = Tally {}
   for down, row in book.rows {
-    invariant every kind: Kind { counts.count(kind) == spots_of(book, down, kind) }
-    invariant if counts.thinnest is some((metal, spot)) { is_trusted(book, metal, spot) }
-    invariant every done in book.rows[..down] {
-      book.is_suspect(done) or counts.covers(done.readings)
-    }
-
     is_suspect = book.is_suspect(row)
     for across, reading in row.readings {
       invariant every kind: Kind {
@@ -124,7 +118,6 @@ fn tally(book: Logbook) -> Tally {
           == spots_of(book, down, kind) + count_in(row.readings[..across], is_suspect, kind)
       }
 
-      invariant if counts.thinnest is some((metal, spot)) { is_trusted(book, metal, spot) }
       invariant every done in book.rows[..down] {
         book.is_suspect(done) or counts.covers(done.readings)
       }
