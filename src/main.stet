@@ -105,6 +105,7 @@ claim never uses Probe except [survey.run]
 // Returns 1 if a calibration or a check failed.
 fn main() -> u8 {
   claim survey.run.calls.size <= 1
+  claim survey.run called or cli.read<Options> failed _
 
   // What's printed is the report on the survey that was run.
   claim before sections(_, shown, _) { last survey.run returned found and identical(shown, found) }

@@ -87,11 +87,13 @@ spec fn most_soundings(book: Logbook, route: Route) -> Int {
 }
 
 pub fn run(route: Route) -> Survey uses Probe {
+  // Each reading comes from its own spot's echoes.
   claim has_each_verdict(result.book)
   claim was_all_sounded(1, result.book.rows.size, route.columns)
   claim every row in result.book.rows { row.readings.size == route.columns }
   claim has_evidence(result.evidence, route, result.book.rows.size)
 
+  // Each check is logged, and one follows the last row that was read, even if the survey stops.
   claim result.book.checks == checks_made()
   claim every row in result.book.rows { is_between_checks(result.book, row) }
   claim is_checked_on_time(result.book, route)
@@ -126,6 +128,8 @@ pub fn run(route: Route) -> Survey uses Probe {
 
 fn scan(route: Route, edit book: Logbook, edit evidence: Map<Spot, Evidence>) {
   proved require book.rows.is_empty() and book.checks.is_empty() and evidence.is_empty()
+
+  // These carry `run`'s claims, and hold whether or not the survey stops early.
   claim has_each_verdict(book)
   claim was_all_sounded(1, book.rows.size, route.columns)
   claim every line in book.rows { line.readings.size == route.columns }
