@@ -22,11 +22,15 @@
 ## Other rules
 - Metal under about 0.5 mm is too thin to time, and is marked doubtful. Under about 0.05 mm of paint or
   less, its echoes can look like poor contact, and it's then unmeasured.
+- With no gain, on the digitizer's scale of 127, contact is poor if the surface's echo is under 45, if
+  the face's is inverted and at least 80% of that, or if the first back echo isn't inverted and at least
+  8. Where the echoes are too close to time, it's also poor if the face's is inverted and over 15.
 - Of three intervals, the first two that agree are averaged, and the other is ignored.
 - An unmeasured spot in a suspect row stays unmeasured. Every other spot there counts as suspect.
 - The thinnest reading in the summary is taken only from trusted spots.
 - A calibration is refused unless it gives about 5,900 to 6,800 m/s, and a zero within 20 ns.
-- A check also fails if a step gives no thickness. Each new calibration is checked at once.
+- A check also fails if a step gives no thickness. Each new calibration is checked at once, and the
+  survey stops if that check fails.
 - The same options always give the same output. A panel of another size is a different panel.
 - A fault strikes at the start of its row and lasts. A knock speeds the clock by 3%, and drift by
   0.08% a row for 50 rows. Both make metal read too thick.

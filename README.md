@@ -71,16 +71,47 @@ option. `--help` lists the options. The largest panel, of 1,000 by 1,000 spots, 
 
 ## What's proved
 
+The proofs run from what the probe answers to the text that's printed. They don't say that the probe's
+answers are true of the metal.
+
+**Two intervals agree**
 - A spot gets a thickness exactly when two of its echo intervals agree within 3 ns, and the interval
-  that's used is within 1.5 ns of two that were measured. Measuring them is only tested.
-- A spot where the driver found poor contact is unmeasured. On the shaded map it's always an `x`, and
-  the mark for sound metal is only given to a thickness of at least 95% of nominal that isn't suspect.
-  Finding poor contact is only tested.
-- A check is good only if both steps read within 0.02 mm. In the logbook, a row is trusted exactly when
-  the checks just before and after it were good, so a failed check marks every row since the last good
-  one. That the survey logs its checks, and that the map uses the logbook's answer, is only tested.
-- A calibration reads its own two steps exactly, and never reads a shorter interval as thicker.
-- At most four windows are moved from the capture memory for a spot. Each has 40 of its 2,048 samples.
+  that's used is within 1.5 ns of two that were measured.
+- Each interval runs from one back echo to the next, each in a window of its own. None is counted
+  twice, or timed from the paint. Finding an echo in its window is only tested.
+- A calibration comes from the block's two steps. It reads them exactly, reads any other interval on
+  the straight line through them, and never reads a shorter interval as thicker.
+
+**Poor contact**
+- A spot is unmeasured exactly when its echoes pass one of the limits for poor contact in NOTES.md,
+  heard with no gain. That a badly coupled probe gives such echoes is only tested.
+- On both maps an unmeasured spot is always an `x`. The mark for sound metal is only given to a
+  thickness of at least 95% of nominal that isn't suspect.
+
+**Calibration checks**
+- A check is good only if both steps read within 0.02 mm. Every check is logged, in its true order
+  among the rows. One comes as often as the survey is asked, and one follows the last row that was read.
+- Each reading comes from its own spot's echoes, by the calibration that was checked just before its
+  row and just after it.
+- No row is read unless the latest check was good, so the survey stops if a fresh calibration fails its
+  own. It never stops early just after a good check. Which calibrations are refused is only tested.
+- A row is trusted exactly when the checks just before and after it were good, so a failed check marks
+  every row since the last good one.
+
+**What's printed**
+- Both maps show each logged reading in its place, and flag just the rows that the logbook suspects.
+  The `--numbers` map gives a figure only for a thickness, to the nearest 0.01 mm.
+- The summary's counts are the logbook's, and its thinnest reading is the thinnest trusted one.
+- `--explain` gives the same reading as the map, and says if its row is suspect. It's given that spot's
+  own echoes to draw.
+- Valid options get one survey, and its report is printed. The exit code is then 1 if a check failed or
+  the survey stopped, and 0 otherwise. That each option reaches the survey and the map is only tested.
+
+**The capture memory**
+- Windows are moved only while a spot or a step is sounded: at most four, and none unless its echoes are
+  timed. Each has 40 of the memory's 2,048 samples.
+- There's one sounding for each spot, and at most two for each check and each calibration. There are at
+  most two checks for each row, and the opening one.
 
 ## What's only tested
 
@@ -90,7 +121,14 @@ These compare the gauge with the simulated panel, so they're only as good as its
 - Pitted, very thin or badly coupled metal gets a nearly right thickness or none, and never a double one.
 - A probe that's no more than half wet leaves its spot unmeasured.
 - With any of the faults, a trusted thickness is within 0.05 mm of the truth.
-- The gain ramp, the correlation, the `--numbers` map and the wording of the report.
+
+So are the gain ramp, the correlation and the simulator, and the rest of the output: the calibration log
+with the rows that it names, the ruler, the legend, `--explain`'s workings and `--truth`.
+
+## What's checked as it runs
+
+The proofs don't rule out a panic. Indexes, sums and ranges, such as that a window lies inside the
+capture memory, are checked as the program runs wherever the compiler couldn't prove them.
 
 ## The code
 
