@@ -40,10 +40,23 @@ test "silence, a steady level and an inverted echo aren't echoes" {
   expect find_echo([0; template_size], pulse(20.0, -100.0)) is none
 }
 
-test "noise isn't an echo" (seed: u32) {
+fn noise(seed: u32) -> Window {
   var rng = random.new(seed), window = [i8(0); window_size]
   for at in 0..window_size { window[at] = i8(rng.between(-128, 127)) }
-  expect find_echo(centred_template(), window) is none
+  window
+}
+
+test "noise isn't an echo" {
+  for seed in 0..50_000 {
+    expect find_echo(centred_template(), noise(u32(seed))) is none
+  }
+}
+
+// About one window of noise in a million happens to have the pulse's shape, as this fixed one does.
+test "noise that passes for an echo is never a close likeness" (drawn: u32) {
+  for seed in [drawn, 2_852_780_353] {
+    expect (find_echo(centred_template(), noise(seed))?.likeness else 0) < 95
+  }
 }
 
 test "the vector correlation equals the plain sums" (template: Template, window: Window) {

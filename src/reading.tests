@@ -1,5 +1,5 @@
 // These tests take readings of simulated metal, and compare them with what's really there.
-import ./probe { Probe, Spot }
+import ./probe { Probe, Spot, Window, WindowStart }
 import ./sim/acoustics { Percent, Site }
 import ./sim/bench { Bench }
 import ./sim/panel { Panel }
@@ -86,4 +86,33 @@ test "pitting makes a spot doubtful, by fading its echoes or scattering their in
   expect readings.has(:doubtful(:too_few))
   expect readings.has(:doubtful(:disagreeing))
   expect not readings.has(:unmeasured)
+}
+
+// The worst that noise could do: one of the windows holds a perfect echo, `shift` samples early.
+type FalseEcho { window: Int, shift: Int, moved: Size = 0 }
+
+FalseEcho is Probe {
+  forward place, set_gain, set_gate, fire, peak
+
+  fn transfer(edit self, start: WindowStart) -> Window {
+    @moved += 1
+    Probe.transfer(if @moved == @window { start + @shift } else { start })
+  }
+}
+
+test "one false echo never gives a wrong thickness" {
+  site = Site { metal: each(600, 1600, 5000), paint: 120 }
+  for window in 1..=4 {
+    for shift in -8..=8 {
+      sounding = with Probe = Bench.new(Panel.uniform(1, 1, site), 1) {
+        with Probe = FalseEcho { window, shift } {
+          driver.sound(:panel(Spot { column: 1, row: 1 }))
+        }
+      }
+
+      reading = judge(sounding, exact)
+      expect is_honest(reading, site)
+      if shift == 0 { expect reading is :thickness(_) }
+    }
+  }
 }
