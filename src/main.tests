@@ -62,6 +62,15 @@ test "explaining a doubtful spot gives no thickness" with scenarios {
   })
 }
 
+// These two spots are the panel's thinnest, at 0.17 and 0.15 mm, and the probe sits well on both.
+test "the worst corrosion isn't put down to poor contact" with scenarios {
+  with_tool(() => {
+    text = explanation("--nominal 0.6 --explain 9 5 --explain 10 5")
+    expect text.contains("Column 9, row 5: doubtful, as the echoes are too close to time")
+    expect text.contains("Column 10, row 5: doubtful, as the echoes are too close to time")
+  })
+}
+
 test "an explanation says if its spot is suspect, or wasn't reached" with scenarios {
   with_tool(() => {
     expect explanation("--fault knock --explain 20 8")
