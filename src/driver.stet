@@ -92,6 +92,15 @@ pub fn sound(target: Target) -> Sounding uses Probe {
   claim (result is :poor_contact) == heard_poor_contact()
   claim (result is :too_close) == (heard_crowding() and not heard_poor_contact())
 
+  // Very thin metal isn't blamed on a probe that's plainly seated, whatever shape its echoes take.
+  claim if peaks() is [some(face), some(surface), some(back), ..]
+      and face.level >= -15
+      and surface.level >= 45
+      and Int(back.level).abs() >= 8
+      and back.address - surface.address < 31 {
+    result is :too_close
+  }
+
   // Echoes are never timed unless the sound was heard to go into the metal and come back.
   claim if result is :train(train) {
     peaks() is [_, some(surface), some(back), some(_), ..]

@@ -50,6 +50,16 @@ test "metal too thin to time never reads as a multiple of its thickness" {
   }
 }
 
+// This leaves out paint of about half a cycle, under which NOTES.md lets such metal be unmeasured.
+test "under a well seated probe, metal too thin to time is doubtful and not unmeasured" {
+  contact = each(88, 100)
+  for metal in 100..=440 by 2 {
+    for paint in [0, 10, 50, 60, 80, 120, 160, 200, 250] {
+      expect read_site(Site { metal, paint, contact }) == :doubtful(:too_close)
+    }
+  }
+}
+
 test "0.195 mm isn't tripled when the paint's ring cancels its second echo" {
   site = Site { metal: 195, paint: 176, roughness: 5, contact: each(66, 80, 100) }
   for seed in 0..500 { expect read_site(site, u32(seed)) is not :thickness(_) }
