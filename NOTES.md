@@ -20,11 +20,12 @@
 6. The gauge only moves a few short windows out of the slow capture memory.
 
 ## Other rules
-- Metal under about 0.5 mm is too thin to time, and is marked doubtful. Under about 0.05 mm of paint or
-  less, its echoes can look like poor contact, and it's then unmeasured.
+- Metal under about 0.5 mm is too thin to time, and is marked doubtful. It's unmeasured if its echoes
+  are too faint to hear, or look like poor contact, as they do under about 0.02 to 0.04 mm of paint.
 - With no gain, on the digitizer's scale of 127, contact is poor if the surface's echo is under 45, if
-  the face's is inverted and at least 80% of that, or if the first back echo isn't inverted and at least
-  8. Where the echoes are too close to time, it's also poor if the face's is inverted and over 15.
+  the face's is inverted and at least 80% of that, or if the first back echo is fainter than 8. Where
+  the echoes are too close to time, it's also poor if the face's is inverted and over 15. Where they
+  aren't, it's also poor if the first back echo is upright.
 - Of three intervals, the first two that agree are averaged, and the other is ignored.
 - An unmeasured spot in a suspect row stays unmeasured. Every other spot there counts as suspect.
 - The thinnest reading in the summary is taken only from trusted spots.

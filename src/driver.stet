@@ -52,13 +52,15 @@ pub type Sounding = poor_contact | too_close | train(Train)
 spec fn peaks() -> [Peak?] { Probe.peak.calls.map(call => call.result) }
 
 // True if the surface's echo is weak, the face's is strong and inverted, or none comes from the
-// back. The face's echo counts for more if the metal is too thin to time.
+// back. If the metal is too thin to time, the face's echo counts for more, and the back's may be
+// upright.
 spec fn heard_poor_contact() -> Bool {
   peaks() is [some(face), some(surface), ..]
     and (surface.level < 45
       or face.level * 5 <= surface.level * -4
-      or (peaks() is [_, _, some(back), ..] and back.level > -8)
-      or (face.level < -15 and heard_crowding()))
+      or (peaks() is [_, _, some(back), ..]
+        and (Int(back.level).abs() < 8
+          or if heard_crowding() { face.level < -15 } else { back.level > 0 })))
 }
 
 // True if the back echo follows the surface's too closely, or there's another between them.
@@ -142,14 +144,17 @@ pub fn sound(target: Target) -> Sounding uses Probe {
 
   first = listen(0, Gate { from: surface.address + blanking, to: surface.address + max_spacing })
 
-  // Only a back echo, which is inverted, shows for sure that the sound got into the metal.
-  if first.level > -min_echo_level { return :poor_contact }
+  // Only an echo from beyond the surface shows for sure that the sound got into the metal.
+  if Int(first.level).abs() < min_echo_level { return :poor_contact }
 
   spacing = first.address - surface.address
   if spacing < min_spacing or has_echo_between(surface, first) {
     // Very thin metal's echoes crowd the surface's, and can make a half-dry probe look wet.
     return if face.level < min_wet_face_level { :poor_contact } else { :too_close }
   }
+
+  // Crowded echoes can add up to a peak of either sign, but a back echo on its own is inverted.
+  if first.level > 0 { return :poor_contact }
 
   curve = levelling_curve(first, spacing)
   Probe.set_gain(curve)

@@ -103,3 +103,11 @@ test "crowded echoes are too close to time, or poor contact if the face is heard
   expect sound_peaks(face: 0, surface: 70, back: -20, between: 11) is :train(_)
   expect sound_peaks(face: 0, surface: 70, back: -20, between: 12) is :too_close
 }
+
+test "crowded echoes may be upright, but have to be heard" {
+  expect sound_peaks(face: 0, surface: 70, back: each(8, -8), spacing: 30) is :too_close
+  expect sound_peaks(face: 0, surface: 70, back: each(7, -7), spacing: 30) is :poor_contact
+  expect sound_peaks(face: -16, surface: 70, back: 50, spacing: 30) is :poor_contact
+  expect sound_peaks(face: 0, surface: 70, back: 60, between: 20) is :too_close
+  expect sound_peaks(face: 0, surface: 70, back: 60, between: 19) is :poor_contact
+}
