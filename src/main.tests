@@ -22,6 +22,15 @@ test "the map can be in millimetres, and paint doesn't change it" with scenarios
   })
 }
 
+test "the shades go by the skin's own nominal thickness" with scenarios {
+  (nominal, sound_from) = each(("0.8", "0.76"), ("5", "4.75"))
+  with_tool(() => {
+    output = run_command("--nominal {nominal}").stdout
+    expect output.contains("\n   1  · · · · · · ▒▒▓▓▓▓▓▓▓▓▒▒· · ")
+    expect output.contains("from {sound_from} mm  sound\n")
+  })
+}
+
 test "a failed check shows on the map, in the log and in the exit code" with scenarios {
   with_tool(() => {
     result =
@@ -29,6 +38,14 @@ test "a failed check shows on the map, in the log and in the exit code" with sce
     expect result.exit_code == 1
     expect result.stdout.contains("   4  x x x x   suspect\n   5  not scanned\n")
     expect result.stdout.contains("after row 4     none   none   FAILED: rows 3-4 are suspect\n")
+  })
+}
+
+test "a fault strikes in the middle row by default" with scenarios {
+  (rows, middle) = each((1, 1), (5, 3), (6, 3), (30, 15))
+  with_tool(() => {
+    output = run_command("--columns 2 --rows {rows} --check-every 1 --fault knock").stdout
+    expect rows_failed_in_log(output) == [middle]
   })
 }
 
@@ -50,6 +67,17 @@ test "a reading is explained by its echoes, with what the paint would have added
     expect text.starts_with("Column 20, row 8: 1.60 mm\n  gain ")
     expect text.contains("99% like echo 3\n  intervals       505.2 ns, 505.4 ns, 505.2 ns\n")
     expect text.ends_with("would read 1.92 mm, counting any paint as metal\n")
+  })
+}
+
+// Sound takes as long in paint as in 2.76 times as much of this panel's metal.
+test "the paint that's asked for is on the panel, and only fools a single echo" with scenarios {
+  (paint, fooled) = each(("0", 160), ("0.2", 215))
+  with_tool(() => {
+    text = explanation("--paint {paint} --explain 20 8")
+    expect text.starts_with("Column 20, row 8: 1.60 mm\n")
+    (_, some(alone)) = text.cut_text("would read ") else panic("it has a thickness")
+    expect (number(alone[..4]) - fooled).abs() <= 6  // The coat varies by a tenth.
   })
 }
 
