@@ -80,7 +80,7 @@ spec fn echo_ps(index: Int) -> Int {
 }
 
 // True if each interval runs from one back echo to the next, each in a window of its own, starting
-// with the echo at `first`. So none is counted twice, and none is timed from the paint.
+// with the echo at `first`. So none is counted twice, and none is timed from the surface.
 spec fn were_measured(intervals: [Interval], first: Address) -> Bool {
   intervals.size < Probe.transfer.calls.size
     and Probe.transfer.calls[0].args.start == first - 20
@@ -88,6 +88,11 @@ spec fn were_measured(intervals: [Interval], first: Address) -> Bool {
       find_echo.calls.get(index)?.result is some(some(fit))
         and interval == echo_ps(index + 1) - echo_ps(index) + fit.fraction_ps
     }
+}
+
+// True if each interval is within 42.5 ns of a round trip that takes this many samples.
+spec fn are_near(intervals: [Interval], round_trip: Int) -> Bool {
+  every interval in intervals { (interval - round_trip * 5000).abs() <= 42_500 }
 }
 
 pub fn sound(target: Target) -> Sounding uses Probe {
@@ -136,6 +141,11 @@ pub fn sound(target: Target) -> Sounding uses Probe {
   claim if result is not :train(_) { Probe.transfer never called }
 
   claim if result is :train(train) { were_measured(train.intervals, train.first.address) }
+
+  // No interval skips an echo: each is about as long as the sound's first trip through the metal.
+  claim if result is :train(train) {
+    are_near(train.intervals, train.first.address - train.surface.address)
+  }
 
   Probe.place(target)
   face = listen(0, face_gate)
@@ -210,6 +220,7 @@ fn gain_to_target(peak: Peak) -> Gain {
 // Looks for each echo one spacing after the last, with the last as its template, until one is lost.
 fn follow_echoes(first: Address, spacing: Int) -> (List<Echo>, List<Interval>) {
   claim were_measured(result.1, first)
+  claim are_near(result.1, spacing)
   claim Probe.transfer.calls.size <= 4
 
   // An echo is looked for in the window that was just moved.
