@@ -65,6 +65,18 @@ test "0.195 mm isn't tripled when the paint's ring cancels its second echo" {
   for seed in 0..500 { expect read_site(site, u32(seed)) is not :thickness(_) }
 }
 
+// Here the paint's ring lands on the next back echo, which the pits have made nearly as faint.
+// These are among the worst of 200 million such spots, and NOTES.md asks whether they should get a
+// thickness.
+test "pitted metal under paint of the same round trip reads within 0.04 mm" {
+  (site, seed) = each(
+    (Site { metal: 502, paint: 191, roughness: 42, contact: 91 }, u32(659_236)),
+    (Site { metal: 471, paint: 187, roughness: 45, contact: 89 }, u32(631_395)),
+    (Site { metal: 830, paint: 300, roughness: 45, contact: 90 }, u32(255_548)),
+  )
+  expect read_site(site, seed) is :thickness(read) and (read - site.metal).abs() <= 40
+}
+
 test "a probe that's no more than half wet leaves the spot unmeasured" (metal: Metal, seed: u32) {
   for contact in 0..=50 by 10 {
     for paint in 0..=340 by 20 {
