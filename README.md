@@ -77,24 +77,27 @@ answers are true of the metal.
 **Two intervals agree**
 - A spot gets a thickness exactly when two of its echo intervals agree within 3 ns, and the interval
   that's used is within 1.5 ns of two that were measured.
-- Each interval runs from one back echo to the next, each in a window of its own. None is counted
-  twice, or timed from the paint. Finding an echo in its window is only tested.
+- Each interval runs from the echo in one window to the echo in the next, so none is counted twice or
+  timed from the surface. Each is within 42.5 ns of the time from the surface's echo to the first back
+  echo, so none skips an echo. That the gauge picks the true back echoes, and follows all that it can,
+  is only tested.
 - A calibration comes from the block's two steps. It reads them exactly, reads any other interval on
   the straight line through them, and never reads a shorter interval as thicker.
 
 **Poor contact**
-- A spot is unmeasured exactly when its echoes pass one of the limits for poor contact in NOTES.md,
-  heard with no gain. That a badly coupled probe gives such echoes is only tested.
+- A spot is unmeasured exactly when its echoes, heard with no gain, show one of the signs of poor
+  contact that NOTES.md lists. That a badly coupled probe gives such echoes is only tested.
+- If the contact is plainly good, and an echo comes too soon to time, the spot is doubtful.
 - On both maps an unmeasured spot is always an `x`. The mark for sound metal is only given to a
   thickness of at least 95% of nominal that isn't suspect.
 
 **Calibration checks**
 - A check is good only if both steps read within 0.02 mm. Every check is logged, in its true order
-  among the rows. One comes as often as the survey is asked, and one follows the last row that was read.
+  among the rows. Checks come after the set number of rows, and after the last row that was read.
 - Each reading comes from its own spot's echoes, by the calibration that was checked just before its
   row and just after it.
-- No row is read unless the latest check was good, so the survey stops if a fresh calibration fails its
-  own. It never stops early just after a good check. Which calibrations are refused is only tested.
+- No row is read unless the latest check was good. The survey only stops early before its first check,
+  or after a failed one. Which calibrations are refused is only tested.
 - A row is trusted exactly when the checks just before and after it were good, so a failed check marks
   every row since the last good one.
 
@@ -119,6 +122,9 @@ These compare the gauge with the simulated panel, so they're only as good as its
 
 - Smooth metal from 0.52 to 6.2 mm reads within 0.01 mm, under up to 0.34 mm of paint.
 - Pitted, very thin or badly coupled metal gets a nearly right thickness or none, and never a double one.
+- Under a well seated probe, smooth metal of 0.10 to 0.44 mm is doubtful and not unmeasured, except under
+  the very thin paint that NOTES.md names, or over 0.25 mm of it.
+- One false echo, such as noise could give, never leads to a wrong thickness.
 - A probe that's no more than half wet leaves its spot unmeasured.
 - With any of the faults, a trusted thickness is within 0.05 mm of the truth.
 
