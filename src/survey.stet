@@ -213,9 +213,9 @@ fn read_row(
   readings.reserve(route.columns)
   for index in 0..route.columns {
     invariant readings.size == index and are_verdicts(readings, row, calibration)
-    invariant sound.calls.size == index
-    invariant was_all_sounded(row, row, index)
-    invariant adds_evidence(old evidence, evidence, route, row, index)
+    invariant sound.calls.size == index  // one sounding for each spot so far
+    invariant was_all_sounded(row, row, index)  // and none passed over
+    invariant adds_evidence(old evidence, evidence, route, row, index)  // kept if it's watched
 
     spot = Spot { column: index + 1, row }
     sounding = sound(:panel(spot))
