@@ -1,21 +1,7 @@
 # Notes
 
 ## Open questions
-- **Is the closing check the only check?** SPEC.md speaks of "the last good check", so the gauge also
-  checks after every few rows, and each check closes the rows before it.
-- **What follows a failed check?** SPEC.md doesn't say. The gauge calibrates again and goes on, and
-  the suspect rows stay suspect. If it can't calibrate, it stops, and the other rows aren't scanned.
-- **How close is "agree"?** Two echo intervals agree within 3 ns, which is about 0.01 mm of aluminium.
-  A check is good if both steps read within 0.02 mm.
-- **What counts as poor contact?** The gauge can only go by its echoes: a weak surface echo, a strong
-  one from the probe's own face, or none from the back. So very deep pitting is unmeasured too, and
-  a probe that's only 56 to 78% wet, depending on the paint, can still give a true thickness.
-- **May very thin metal look like poor contact?** Under about 0.02 to 0.04 mm of paint, the gauge can't
-  tell it from a half-dry probe, and says unmeasured. `--nominal 0.6 --paint 0.025` shows the worst
-  corrosion as `x`. Calling it doubtful would let some poor contact be doubtful too.
-- **May paint shift a pitted spot's reading a little?** Where sound takes as long in the paint as in
-  deeply pitted metal, the paint's ring falls on the next echo. The worst error seen there is 0.038 mm,
-  against 0.026 mm with no paint. Such spots get a thickness, but could be marked doubtful.
+None.
 
 ## Rules that must always hold
 1. I'm only given a thickness when at least two echo intervals agree on it.
@@ -25,8 +11,24 @@
 5. A thickness that isn't marked suspect is close to the truth. Above all, thin metal never reads as
    double its thickness.
 6. The gauge only moves a few short windows out of the slow capture memory.
+7. Metal in the zone that's under the limit never passes. Each spot there that isn't clear is in exactly
+   one listed area or row to rescan.
+8. I'm only told REPAIR on a trusted reading, of metal that's really under the limit.
+9. A limit or a zone changes no reading, check or transfer.
 
 ## Other rules
+
+### The survey
+- The gauge checks after every few rows as well as at the end, and each check closes the rows before it.
+- After a failed check the gauge calibrates again and goes on, and the suspect rows stay suspect. If it
+  can't calibrate, it stops, and the other rows aren't scanned.
+- Two echo intervals agree within 3 ns, which is about 0.01 mm of aluminium. A check is good if both
+  steps read within 0.02 mm.
+- Contact is judged only by the echoes. So very deep pitting is unmeasured too, and a probe that's only
+  56 to 78% wet, depending on the paint, can still give a true thickness.
+- Where sound takes as long in the paint as in deeply pitted metal, the paint's ring falls on the next
+  echo. Such a spot still gets a thickness. The worst error seen there is 0.038 mm, against 0.026 mm
+  with no paint.
 - Metal under about 0.5 mm is too thin to time, and is marked doubtful. It's unmeasured if its echoes
   are too faint to hear, or look like poor contact, as they do under about 0.02 to 0.04 mm of paint.
 - With no gain, on the digitizer's scale of 127, contact is poor if the surface's echo is under 45, if
@@ -46,3 +48,25 @@
 - The same options always give the same output. A panel of another size is a different panel.
 - A fault strikes at the start of its row and lasts. A knock speeds the clock by 3%, and drift by
   0.08% a row for 50 rows. Both make metal read too thick.
+
+### The repair limit
+- `--limit` has up to three decimals, and is above 0 and below the nominal. `--zone` needs it, includes
+  its ends, and can't be reversed or off the panel. The whole panel is still scanned and drawn.
+- Every spot in a suspect or unscanned row is unchecked, even an unmeasured one. In the other rows, a
+  reading before rounding is thin if it's more than 0.05 mm under the limit, clear if it's at least
+  0.05 mm over it, and otherwise borderline. Doubtful and unmeasured spots are as on the map.
+- Thin, borderline, doubtful and unmeasured spots that touch by a side or a corner, within the zone, form
+  an area. It's REPAIR if it has a thin spot, and otherwise RECHECK.
+- REPAIR areas come first, by their thinnest reading before rounding. A tie, within an area or between
+  areas, goes to the spot that was scanned first. RECHECK areas follow, by their first spot scanned.
+- Counts go in the order thin, borderline, doubtful, unmeasured, unchecked, clear. Zeros are left out.
+  Counts have commas in their thousands, and the numbers of areas, columns and rows don't.
+- A REPAIR area's loss is of the nominal, from the unrounded reading, rounded up to a whole percent. The
+  area "may be larger and thinner" if it reaches the zone's edge or touches an unchecked row. Otherwise
+  it "may be thinner" if it has a doubtful or unmeasured spot.
+- Each unbroken run of the zone's unchecked rows gets one RESCAN line, top first.
+- The verdict is REPAIR if any spot in the zone is thin, PASS if all are clear, and otherwise RECHECK.
+- The exit code is 1 if any check or calibration failed, even outside the zone. Otherwise it's 0 for PASS,
+  3 for REPAIR and 4 for RECHECK.
+- With a limit, each `--explain` ends with the spot's kind and any area, or "outside the zone". `--truth`
+  ends with the counts by kind of the zone's spots whose real metal is under the limit, or "none".

@@ -66,8 +66,7 @@ test "0.195 mm isn't tripled when the paint's ring cancels its second echo" {
 }
 
 // Here the paint's ring lands on the next back echo, which the pits have made nearly as faint.
-// These are among the worst of 200 million such spots, and NOTES.md asks whether they should get a
-// thickness.
+// These are among the worst of 200 million such spots, and NOTES.md lets them have a thickness.
 test "pitted metal under paint of the same round trip reads within 0.04 mm" {
   (site, seed) = each(
     (Site { metal: 502, paint: 191, roughness: 42, contact: 91 }, u32(659_236)),
