@@ -1,0 +1,42 @@
+// Says how each spot stands against a repair limit.
+import ./logbook { Logbook }
+import ./probe { Position, Spot }
+import ./reading { Reading }
+import ./units { Microns }
+
+pub const allowance = 50  // A trusted reading is within this many microns of the truth.
+
+// A rectangle of spots, which includes its edges.
+pub data Zone { left: Position, top: Position, right: Position, bottom: Position }
+  where left <= right, top <= bottom
+
+pub fn Zone.has(self, spot: Spot) -> Bool {
+  @left <= spot.column <= @right and @top <= spot.row <= @bottom
+}
+
+// `least` is the least thickness that's allowed in the zone.
+pub data Limit { least: Microns, zone: Zone }
+
+// These are in the order that they're counted in.
+pub type Kind = thin | borderline | doubtful | unmeasured | unchecked | clear
+
+// True if the row is suspect, or wasn't scanned.
+pub fn is_unchecked(book: Logbook, row: Position) -> Bool {
+  row > book.rows.size or book.is_suspect(book.rows[row - 1])
+}
+
+pub fn reading_at(book: Logbook, spot: Spot) -> Reading {
+  book.rows[spot.row - 1].readings[spot.column - 1]
+}
+
+pub fn Limit.kind_at(self, book: Logbook, spot: Spot) -> Kind {
+  if is_unchecked(book, spot.row) { return :unchecked }
+
+  match reading_at(book, spot) {
+    :thickness(metal) if metal < @least - allowance => :thin
+    :thickness(metal) if metal >= @least + allowance => :clear
+    :thickness(_) => :borderline
+    :doubtful(_) => :doubtful
+    :unmeasured => :unmeasured
+  }
+}

@@ -1,0 +1,28 @@
+import ./sketch
+
+const limit = Limit { least: 1440, zone: Zone { left: 1, top: 1, right: 1, bottom: 2 } }
+
+fn kind_of(reading: Reading, is_suspect: Bool) -> Kind {
+  var book = Logbook.new()
+  sketch.add_row(edit book, [reading], is_suspect)
+  limit.kind_at(book, Spot { column: 1, row: 1 })
+}
+
+test kind_of {
+  :thickness(1389), false    => :thin
+  :thickness(1390), false    => :borderline
+  :thickness(1489), false    => :borderline
+  :thickness(1490), false    => :clear
+  :doubtful(:too_few), false => :doubtful
+  :unmeasured, false         => :unmeasured
+}
+
+test "any spot in a suspect row is unchecked" (reading: Reading) {
+  expect kind_of(reading, true) == :unchecked
+}
+
+test "a spot that wasn't scanned is unchecked" {
+  var book = Logbook.new()
+  sketch.add_row(edit book, [:thickness(1600)])
+  expect limit.kind_at(book, Spot { column: 1, row: 2 }) == :unchecked
+}
