@@ -17,8 +17,15 @@ pub fn Zone.has(self, spot: Spot) -> Bool {
 // `least` is the least thickness that's allowed in the zone.
 pub data Limit { least: Microns, zone: Zone }
 
-// These are in the order that they're counted in.
-pub type Kind = thin | borderline | doubtful | unmeasured | unchecked | clear
+// The kinds are in the order that they're counted in.
+pub table Kind | forms_area: Bool {
+  thin       | true
+  borderline | true
+  doubtful   | true
+  unmeasured | true
+  unchecked  | false
+  clear      | false
+}
 
 // True if the row is suspect, or wasn't scanned.
 pub fn is_unchecked(book: Logbook, row: Position) -> Bool {

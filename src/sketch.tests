@@ -12,3 +12,24 @@ pub fn add_row(edit book: Logbook, readings: [Reading], is_suspect: Bool = false
   book.add_row(copy readings)
   book.add_check(if is_suspect { failed } else { good })
 }
+
+// Each line is a row, which is suspect if it ends with `!`. Against a limit of 1.44 mm, `.` is
+// clear and `~` is borderline. A digit is that many tenths of a millimetre.
+pub fn book(picture: Str) -> Logbook {
+  var drawn = Logbook.new()
+  for line in picture.lines() {
+    add_row(edit drawn, line.trim_suffix("!").bytes.map(reading_of), line.ends_with("!"))
+  }
+
+  drawn
+}
+
+fn reading_of(mark: u8) -> Reading {
+  match mark {
+    '.' => :thickness(1600)
+    '~' => :thickness(1440)
+    '?' => :doubtful(:too_few)
+    'x' => :unmeasured
+    else => :thickness(100 * Int(mark - '0'))
+  }
+}
