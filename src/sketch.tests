@@ -1,5 +1,6 @@
 // Makes logbooks for tests of the repair limit.
 import ./calibration { Calibration }
+import ./limit { Limit, Zone }
 import ./logbook { Check, Logbook }
 import ./reading { Reading }
 
@@ -32,4 +33,11 @@ fn reading_of(mark: u8) -> Reading {
     'x' => :unmeasured
     else => :thickness(100 * Int(mark - '0'))
   }
+}
+
+// A limit of 1.44 mm on all of a picture.
+pub fn limit_on(picture: Str) -> Limit {
+  lines = picture.lines()
+  right = lines[0].trim_suffix("!").size
+  Limit { least: 1440, zone: Zone { left: 1, top: 1, right, bottom: lines.size } }
 }
