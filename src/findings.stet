@@ -1,0 +1,68 @@
+// Words a judgement against a repair limit.
+import ./judgement { Area, Judgement, ThinSpot }
+import ./limit { Kind, Zone, allowance, is_unchecked }
+import ./logbook { Logbook }
+import ./probe { Position }
+import ./units { Microns, exact_mm, mm }
+
+pub fn report(judged: Judgement, book: Logbook, nominal: Microns) -> Text {
+  zone = judged.limit.zone
+  var text = "Limit: {exact_mm(judged.limit.least)} mm in {extent(zone)}, "
+  text.add("allowing {mm(allowance)} mm for error\n")
+  for index, area in judged.areas {
+    action = if area.thinnest is none { "RECHECK" } else { "REPAIR" }
+    text.add("  {index + 1}. {action} {extent(area.bounds)}: {counts(area.kinds)}\n")
+    if area.thinnest is some(thin) {
+      text.add("     {worst(thin, nominal)}{caveat(area, zone, book)}\n")
+    }
+  }
+
+  for rescan in judged.rescans {
+    text.add("  RESCAN {span("row", rescan.top, rescan.bottom)}\n")
+  }
+
+  text + "Verdict: {judged.verdict.word}\n"
+}
+
+fn extent(zone: Zone) -> Text {
+  "{span("column", zone.left, zone.right)}, {span("row", zone.top, zone.bottom)}"
+}
+
+fn span(noun: Str, first: Position, last: Position) -> Text {
+  if first == last { "{noun} {first}" } else { "{noun}s {first}-{last}" }
+}
+
+pub fn counts(kinds: [Kind]) -> Text {
+  var parts = List<Text>()
+  for kind in Kind.all {
+    count = kinds.count(each => each == kind)
+    if count > 0 { parts.push("{count.with_commas()} {kind.name}") }
+  }
+
+  if parts.is_empty() { "none" } else { parts.join(", ") }
+}
+
+fn worst(thin: ThinSpot, nominal: Microns) -> Text {
+  lost = (100 * (nominal - thin.metal)).ceil_div(nominal)
+  "thinnest {mm(thin.metal)} mm, {lost}% lost, at column {thin.spot.column}, row {thin.spot.row}"
+}
+
+fn caveat(area: Area, zone: Zone, book: Logbook) -> Str {
+  if may_be_larger(area.bounds, zone, book) {
+    "; may be larger and thinner"
+  } else if area.kinds.any(kind => kind is :doubtful | :unmeasured) {
+    "; may be thinner"
+  } else {
+    ""
+  }
+}
+
+// An area can't cross an unchecked row, so it can only touch one just above or below its bounds.
+fn may_be_larger(bounds: Zone, zone: Zone, book: Logbook) -> Bool {
+  bounds.left == zone.left
+    or bounds.right == zone.right
+    or bounds.top == zone.top
+    or bounds.bottom == zone.bottom
+    or is_unchecked(book, bounds.top - 1)
+    or is_unchecked(book, bounds.bottom + 1)
+}
