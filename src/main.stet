@@ -1,6 +1,9 @@
 // skingauge: surveys a made-up aircraft panel with a simulated ultrasonic probe.
 import cli
 import ./explain
+import ./findings
+import ./judgement { Judgement }
+import ./limit { Limit, Zone }
 import ./map { Layout }
 import ./probe { Position, Probe, Spot }
 import ./report
@@ -17,6 +20,9 @@ type Millimetres = Decimal(3)
 type Nominal = Millimetres where 0.6 <= it <= 5, "has to be from 0.6 to 5 mm"
 type Paint = Millimetres where 0 <= it <= 0.2, "has to be from 0 to 0.2 mm"
 
+type Least = Millimetres where it > 0, "has to be above 0"
+type Edges = (Position, Position, Position, Position)
+
 // Calibrates a simulated ultrasonic probe, and maps the thinning in a made-up aircraft panel.
 data Options {
   panel: u32 = 1,                       // which panel to make up
@@ -30,16 +36,26 @@ data Options {
   numbers: Bool,                        // print each thickness in mm, in place of a shade
   explain: List<(Position, Position)>,  // show the echoes behind one spot's reading
   truth: Bool,                          // show the real panel too, and the gauge's worst error
+  limit: Least?,                        // judge the panel against this least thickness
+  zone: Edges?,                         // judge only these columns and rows
 }
   where fault is not none or fault_row is none, "--fault-row needs --fault",
     (fault_row else 1) <= rows, "--fault-row is beyond the last row",
-    explain.all(((column, row)) => column <= columns and row <= rows), "--explain is off the panel"
+    explain.all(((column, row)) => column <= columns and row <= rows), "--explain is off the panel",
+    limit is not some(least) or least < nominal, "--limit has to be below the nominal",
+    limit is not none or zone is none, "--zone needs --limit",
+    zone is not some((left, top, right, bottom)) or (left <= right and top <= bottom),
+    "--zone is reversed",
+    zone is not some((_, _, right, bottom)) or (right <= columns and bottom <= rows),
+    "--zone is off the panel"
 
 Options is cli.Cli {
   nominal as "--nominal MM",
   paint as "--paint MM",
   fault as "--fault",
-  explain as "--explain COLUMN ROW"
+  explain as "--explain COLUMN ROW",
+  limit as "--limit MM",
+  zone as "--zone LEFT TOP RIGHT BOTTOM"
 }
 
 fn Options.plan(self) -> Plan {
@@ -69,19 +85,29 @@ fn Options.layout(self) -> Layout {
   }
 }
 
+fn Options.repair_limit(self) -> Limit? {
+  (left, top, right, bottom) = @zone else (1, 1, @columns, @rows)
+  Limit { least: (try @limit).units, zone: Zone { left, top, right, bottom } }
+}
+
 fn title(plan: Plan) -> Text {
   skin = "{mm(plan.nominal)} mm skin under {mm(plan.paint)} mm of paint"
   "Panel {plan.seed}: {plan.columns} x {plan.rows} spots, {skin}\n"
 }
 
 // The parts of the output, which have a blank line between them.
-fn sections(options: Options, found: Survey, bench: Bench) -> List<Text> {
-  claim result.size >= 5 + options.explain.size
+fn sections(options: Options, found: Survey, judged: Judgement?, bench: Bench) -> List<Text> {
+  spec explained_at = if judged is none { 5 } else { 6 }
+  claim result.size >= explained_at + options.explain.size
   claim result[1] == options.layout().draw(found.book, options.rows)
   claim result[3] == report.checks(found)
   claim result[4].starts_with(report.summary(found.book, options.columns * options.rows))
+  claim if judged is some(shown) {
+    result[5] == findings.report(shown, found.book, options.nominal.units)
+  }
+
   claim every index, spot in options.route().watched {
-    result[5 + index] == explain.spot(found, spot)
+    result[explained_at + index] == explain.spot(found, spot)
   }
 
   layout = options.layout()
@@ -93,6 +119,10 @@ fn sections(options: Options, found: Survey, bench: Bench) -> List<Text> {
     report.summary(found.book, options.columns * options.rows)
       + report.transfers(bench.samples_moved, bench.placements),
   ]
+  if judged is some(shown) {
+    parts.push(findings.report(shown, found.book, layout.nominal))
+  }
+
   parts.append(options.route().watched.map(spot => explain.spot(found, spot)))
   if options.truth { parts.push(truth.compare(bench.panel, found.book, layout)) }
 
@@ -102,13 +132,16 @@ fn sections(options: Options, found: Survey, bench: Bench) -> List<Text> {
 // Nothing else reads the slow capture memory, so the survey's limit holds for the whole program.
 claim never uses Probe except [survey.run]
 
-// Returns 1 if a calibration or a check failed.
+// Returns 1 if a calibration or a check failed, and otherwise the code of any verdict.
 fn main() -> u8 {
   claim survey.run.calls.size <= 1
   claim survey.run called or cli.read<Options> failed _
 
   // What's printed is the report on the survey that was run.
-  claim before sections(_, shown, _) { last survey.run returned found and identical(shown, found) }
+  claim before sections(_, shown, _, _) {
+    last survey.run returned found and identical(shown, found)
+  }
+
   claim before Console.print(text) {
     last sections returned parts and text == parts.join("\n").trim_end()
   }
@@ -120,7 +153,11 @@ fn main() -> u8 {
       == if found.stop is not none or found.book.checks.any(check => not check.is_good()) {
         1
       } else {
-        0
+        match judgement.judge.calls.last()?.result?.verdict {
+          none | some(:pass) => 0
+          some(:repair) => 3
+          some(:recheck) => 4
+        }
       }
   }
 
@@ -128,7 +165,9 @@ fn main() -> u8 {
   plan = options.plan()
   var bench = Bench.new(Panel.generate(plan), plan.seed, options.mishap())
   found = with Probe = edit bench { survey.run(options.route()) }
-  Console.print(sections(options, found, bench).join("\n").trim_end())
+  judged = options.repair_limit().map(given => judgement.judge(found.book, given))
+  Console.print(sections(options, found, judged, bench).join("\n").trim_end())
 
-  if found.stop is none and found.book.checks.all(check => check.is_good()) { 0 } else { 1 }
+  if found.stop is not none or found.book.checks.any(check => not check.is_good()) { return 1 }
+  judged?.verdict.exit_code else 0
 }

@@ -180,3 +180,66 @@ test "the map, the log, the summary and the exit code tell one true story" with 
     expect result.stdout.contains(" unmeasured, {suspect} suspect")
   })
 }
+
+const golden = embed "../test/golden/"
+
+fn golden_text(name: Str) -> Text {
+  file = golden.first_where(each => each.0 == "{name}.txt") else panic("it's in test/golden")
+  file.1.utf8_lossy()
+}
+
+test "a limit's whole report, and its exit code" with scenarios {
+  (name, exit_code, arguments) = each(
+    ("repair-zone", 3, "--panel 9 --limit 1.28 --zone 4 2 29 16"),
+    ("repair-numbers", 3, "--panel 75 --columns 14 --rows 10 --limit 1.37 --numbers"),
+    ("recheck", 4, "--limit 1.44 --zone 30 9 30 16"),
+  )
+  with_tool(() => {
+    expect run_command(arguments) == CommandResult { exit_code, stdout: golden_text(name) }
+  })
+}
+
+test "a failed check outside the zone still exits with 1" with scenarios {
+  with_tool(() => {
+    result = run_command("--fault knock --limit 1.44 --zone 16 1 28 4")
+    expect result.exit_code == 1 and result.stdout.ends_with("for error\nVerdict: PASS\n")
+  })
+}
+
+test "the loss is of the skin's own nominal thickness" with scenarios {
+  with_tool(() => {
+    expect run_command("--nominal 3.2 --limit 2.88").stdout.contains("thinnest 2.26 mm, 30% lost")
+  })
+}
+
+test "a wrong limit or zone is refused by name" with scenarios {
+  (option, arguments) = each(
+    ("--limit", "--limit 1.6"),
+    ("--limit", "--limit 1 --nominal 0.9"),
+    ("--limit", "--limit 0"),
+    ("--limit", "--limit -1"),
+    ("--limit", "--limit 1.4405"),
+    ("--limit", "--limit 1000"),
+    ("--zone", "--zone 1 1 2 2"),
+    ("--zone", "--limit 1 --zone 3 1 2 2"),
+    ("--zone", "--limit 1 --zone 1 3 2 2"),
+    ("--zone", "--limit 1 --zone 0 1 2 2"),
+    ("--zone", "--limit 1 --zone 1 1 33 16"),
+    ("--zone", "--limit 1 --zone 1 1 32 17"),
+    ("--zone", "--limit 1 --zone 1 1 2"),
+  )
+  with_tool(() => {
+    result = run_command(arguments)
+    expect result.exit_code == 2 and result.stdout == ""
+    expect result.stderr.starts_with("skingauge: {option}")
+  })
+}
+
+test "a limit can be anywhere between 0 and the nominal" with scenarios {
+  (least, exit_code) = each(("0.001", 0), ("1.599", 4))
+  with_tool(() => {
+    result = run_command("--limit {least} --zone 32 16 32 16")
+    expect result.stdout.contains("\nLimit: {least} mm in column 32, row 16, ")
+    expect result.exit_code == exit_code
+  })
+}
