@@ -2,10 +2,11 @@
 import ./judgement { Area, Judgement, ThinSpot }
 import ./limit { Kind, Zone, allowance, is_unchecked }
 import ./logbook { Logbook }
-import ./probe { Position }
+import ./probe { Position, Spot }
+import ./report { entry }
 import ./units { Microns, exact_mm, mm }
 
-pub fn report(judged: Judgement, book: Logbook, nominal: Microns) -> Text {
+pub fn describe(judged: Judgement, book: Logbook, nominal: Microns) -> Text {
   zone = judged.limit.zone
   var text = "Limit: {exact_mm(judged.limit.least)} mm in {extent(zone)}, "
   text.add("allowing {mm(allowance)} mm for error\n")
@@ -22,6 +23,14 @@ pub fn report(judged: Judgement, book: Logbook, nominal: Microns) -> Text {
   }
 
   text + "Verdict: {judged.verdict.word}\n"
+}
+
+// The last line of a spot's explanation.
+pub fn standing(judged: Judgement, book: Logbook, spot: Spot) -> Text {
+  if not judged.limit.zone.has(spot) { return entry("limit", "outside the zone") }
+
+  area = if judged.area_with(spot) is some(index) { ", in area {index + 1}" } else { "" }
+  entry("limit", "{judged.limit.kind_at(book, spot).name}{area}")
 }
 
 fn extent(zone: Zone) -> Text {

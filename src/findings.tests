@@ -7,7 +7,7 @@ import ./sketch
 
 fn report_on(picture: Str) -> Text {
   book = sketch.book(picture)
-  report(judge(book, sketch.limit_on(picture)), book, 1600)
+  describe(judge(book, sketch.limit_on(picture)), book, 1600)
 }
 
 test "the report lists the areas, and then the rows to rescan" {
@@ -58,6 +58,19 @@ test "an area's number has no comma" {
   row = "x.".repeat(500)
   expect report_on([row, ".".repeat(1000), row].join("\n"))
     .ends_with("\n  1000. RECHECK column 999, row 3: 1 unmeasured\nVerdict: RECHECK\n")
+}
+
+test "a spot is said to be in its own area, and not in one that surrounds it" {
+  picture = "55555\n5...5\n5.x.5\n5...5\n55555"
+  book = sketch.book(picture)
+  judged = judge(book, sketch.limit_on(picture))
+  (column, words) = each(
+    (1, "thin, in area 1"),
+    (2, "clear"),
+    (3, "unmeasured, in area 2"),
+    (6, "outside the zone"),
+  )
+  expect standing(judged, book, Spot { column, row: 3 }) == "  limit           {words}\n"
 }
 
 // What follows is a slow model of the report, from the ticket's words.
@@ -186,5 +199,5 @@ test "the report agrees with outlining the areas by hand" (seed: u32) {
     }
   }
 
-  expect report(judge(book, Limit { least: 1440, zone }), book, 1600) == report_by_hand(cells)
+  expect describe(judge(book, Limit { least: 1440, zone }), book, 1600) == report_by_hand(cells)
 }

@@ -35,6 +35,11 @@ pub fn judge(book: Logbook, limit: Limit) -> Judgement {
   Judgement { limit, areas, rescans, verdict }
 }
 
+// Returns the index of the area that the spot is in, if any.
+pub fn Judgement.area_with(self, spot: Spot) -> Size? {
+  @areas.find_where(area => area.bounds.has(spot) and area.spots.has(spot))
+}
+
 fn area_of(spots: [Spot], book: Logbook, limit: Limit) -> Area {
   Area {
     spots: copy spots,

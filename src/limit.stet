@@ -19,12 +19,12 @@ pub data Limit { least: Microns, zone: Zone }
 
 // The kinds are in the order that they're counted in.
 pub table Kind | forms_area: Bool {
-  thin       | true
-  borderline | true
-  doubtful   | true
-  unmeasured | true
-  unchecked  | false
-  clear      | false
+  thin         | true
+  borderline   | true
+  doubtful     | true
+  unmeasured   | true
+  unchecked    | false
+  clear        | false
 }
 
 // True if the row is suspect, or wasn't scanned.

@@ -95,6 +95,14 @@ fn title(plan: Plan) -> Text {
   "Panel {plan.seed}: {plan.columns} x {plan.rows} spots, {skin}\n"
 }
 
+fn explanation_of(spot: Spot, found: Survey, judged: Judgement?) -> Text {
+  claim result.starts_with(explain.spot(found, spot))
+  claim if judged is none { result == explain.spot(found, spot) }
+
+  text = explain.spot(found, spot)
+  if judged is some(shown) { text + findings.standing(shown, found.book, spot) } else { text }
+}
+
 // The parts of the output, which have a blank line between them.
 fn sections(options: Options, found: Survey, judged: Judgement?, bench: Bench) -> List<Text> {
   spec explained_at = if judged is none { 5 } else { 6 }
@@ -103,11 +111,11 @@ fn sections(options: Options, found: Survey, judged: Judgement?, bench: Bench) -
   claim result[3] == report.checks(found)
   claim result[4].starts_with(report.summary(found.book, options.columns * options.rows))
   claim if judged is some(shown) {
-    result[5] == findings.report(shown, found.book, options.nominal.units)
+    result[5] == findings.describe(shown, found.book, options.nominal.units)
   }
 
   claim every index, spot in options.route().watched {
-    result[explained_at + index] == explain.spot(found, spot)
+    result[explained_at + index] == explanation_of(spot, found, judged)
   }
 
   layout = options.layout()
@@ -120,11 +128,16 @@ fn sections(options: Options, found: Survey, judged: Judgement?, bench: Bench) -
       + report.transfers(bench.samples_moved, bench.placements),
   ]
   if judged is some(shown) {
-    parts.push(findings.report(shown, found.book, layout.nominal))
+    parts.push(findings.describe(shown, found.book, layout.nominal))
   }
 
-  parts.append(options.route().watched.map(spot => explain.spot(found, spot)))
-  if options.truth { parts.push(truth.compare(bench.panel, found.book, layout)) }
+  parts.append(options.route().watched.map(spot => explanation_of(spot, found, judged)))
+  if options.truth {
+    parts.push(truth.compare(bench.panel, found.book, layout))
+    if judged is some(shown) {
+      parts.push(truth.under_limit(bench.panel, found.book, shown.limit))
+    }
+  }
 
   parts
 }

@@ -190,9 +190,21 @@ fn golden_text(name: Str) -> Text {
 
 test "a limit's whole report, and its exit code" with scenarios {
   (name, exit_code, arguments) = each(
+    ("repair-explained", 3, "--limit 1.44 --truth --explain 9 5"),
+    (
+      "repair-rescan",
+      1,
+      "--panel 5 --rows 12 --fault knock --fault-row 11 --limit 1.44 --explain 3 11",
+    ),
     ("repair-zone", 3, "--panel 9 --limit 1.28 --zone 4 2 29 16"),
     ("repair-numbers", 3, "--panel 75 --columns 14 --rows 10 --limit 1.37 --numbers"),
+    ("pass", 0, "--limit 1.44 --zone 16 1 28 16 --truth --explain 3 2 --explain 20 8"),
     ("recheck", 4, "--limit 1.44 --zone 30 9 30 16"),
+    (
+      "stopped",
+      1,
+      "--fault cable --rows 6 --check-every 2 --limit 1.1 --zone 4 1 32 6 --truth --explain 5 6",
+    ),
   )
   with_tool(() => {
     expect run_command(arguments) == CommandResult { exit_code, stdout: golden_text(name) }

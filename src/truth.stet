@@ -1,4 +1,6 @@
 // Shows what the simulated panel really holds, and how far the gauge was from it.
+import ./findings
+import ./limit { Kind, Limit }
 import ./logbook { Logbook }
 import ./map { Layout }
 import ./probe { Spot }
@@ -26,6 +28,19 @@ pub fn compare(panel: Panel, book: Logbook, layout: Layout) -> Text {
   }
 
   text
+}
+
+// Counts what the gauge made of the zone's spots whose real metal is under the limit.
+pub fn under_limit(panel: Panel, book: Logbook, limit: Limit) -> Text {
+  var kinds = List<Kind>()
+  for row in limit.zone.top..=limit.zone.bottom {
+    for column in limit.zone.left..=limit.zone.right {
+      spot = Spot { column, row }
+      if panel.at(spot).metal < limit.least { kinds.push(limit.kind_at(book, spot)) }
+    }
+  }
+
+  "Truly under the limit: {findings.counts(kinds)}\n"
 }
 
 // Looks at the suspect rows, or at the others. Returns none if they have no thickness.

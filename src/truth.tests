@@ -1,6 +1,8 @@
 import ./calibration { Calibration }
+import ./limit { Zone }
 import ./logbook { Check }
 import ./sim/acoustics { Site }
+import ./sketch
 
 const exact = Calibration.from_steps(318_456, 1_584_278) else panic("that's aluminium")
 const good = Check { calibration: exact, thin: :thickness(1000), thick: :thickness(5000) }
@@ -26,4 +28,12 @@ test "errors either way are counted, apart for trusted and suspect rows" {
       suspect         0.036 mm
 
     """
+}
+
+test "metal truly under the limit is counted whatever it read as, but not metal at the limit" {
+  book = sketch.book("555\n5.x\n555!")
+  limit = Limit { least: 1440, zone: Zone { left: 2, top: 2, right: 3, bottom: 4 } }
+  (metal, counts) = each((1439, "1 unmeasured, 4 unchecked, 1 clear"), (1440, "none"))
+  expect under_limit(Panel.uniform(3, 4, Site { metal }), book, limit)
+    == "Truly under the limit: {counts}\n"
 }
