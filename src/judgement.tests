@@ -1,4 +1,8 @@
+import ./probe { Probe }
+import ./sim/bench { Bench, Fault, Mishap }
+import ./sim/panel { Panel, Plan }
 import ./sketch
+import ./survey { Route }
 
 fn judged(picture: Str) -> Judgement { judge(sketch.book(picture), sketch.limit_on(picture)) }
 
@@ -47,4 +51,34 @@ test "a run of rows to rescan is cut to the zone, and joins suspect rows to unsc
 test "a survey that stopped before its first row doesn't pass" {
   found = judge(Logbook.new(), sketch.limit_on("..\n.."))
   expect found.verdict == :recheck and found.rescans == [Rescan { top: 1, bottom: 2 }]
+}
+
+type Nominal = Int where 600 <= it <= 5000
+type Paint = Int where 0 <= it <= 200
+type FewRows = Int where 1 <= it <= 12
+
+// Each spot is judged alone, so that no other can hide a wrong verdict. The two limits are the
+// lowest that its real metal is under, and the highest that it isn't.
+test "metal under the limit never passes, and no other is for repair" (
+  seed: u32,
+  nominal: Nominal,
+  paint: Paint,
+  fault: Fault?,
+  fault_row: FewRows,
+  rows_per_check: FewRows,
+) {
+  panel = Panel.generate(Plan { seed, columns: 4, rows: 12, nominal, paint })
+  mishap = fault.map(chosen => Mishap { fault: chosen, row: fault_row })
+  found = with Probe = Bench.new(panel, seed, mishap) {
+    survey.run(Route { columns: 4, rows: 12, rows_per_check })
+  }
+
+  for row in 1..=12 {
+    for column in 1..=4 {
+      zone = Zone { left: column, top: row, right: column, bottom: row }
+      real = panel.at(Spot { column, row }).metal
+      expect judge(found.book, Limit { least: real + 1, zone }).verdict != :pass
+      expect judge(found.book, Limit { least: real, zone }).verdict != :repair
+    }
+  }
 }

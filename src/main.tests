@@ -255,3 +255,13 @@ test "a limit can be anywhere between 0 and the nominal" with scenarios {
     expect result.exit_code == exit_code
   })
 }
+
+test "a limit and a zone only add to what's printed" with scenarios {
+  fault = each("", "--fault drift --fault-row 1", "--fault knock", "--fault cable")
+  zone = each("", "--zone 2 2 5 3")
+  with_tool(() => {
+    arguments = "--columns 8 --rows 9 --numbers {fault}"
+    plain = run_command(arguments).stdout
+    expect run_command("{arguments} --limit 1.3 {zone}").stdout.starts_with("{plain}\nLimit: ")
+  })
+}
