@@ -8,20 +8,115 @@ type Marks { flags: List<Bool> }
 
 const row_size = 1000
 
-fn Marks.new(rows: Position) -> Marks { Marks { flags: List.filled(rows * row_size, false) } }
+fn Marks.new(rows: Position) -> Marks {
+  claim every spot: Spot { not result.holds(spot) }
+
+  Marks { flags: List.filled(rows * row_size, false) }
+}
+
+spec fn Marks.holds(self, spot: Spot) -> Bool { @flags.get(place(spot)) == true }
 
 fn place(spot: Spot) -> Size { (spot.row - 1) * row_size + spot.column - 1 }
 
-fn Marks.has(self, spot: Spot) -> Bool { @flags[place(spot)] }
+fn Marks.has(self, spot: Spot) -> Bool {
+  claim result == @holds(spot)
 
-fn Marks.add(edit self, spot: Spot) { @flags[place(spot)] = true }
+  @flags[place(spot)]
+}
+
+fn Marks.add(edit self, spot: Spot) {
+  claim every other: Spot { @holds(other) == ((old self).holds(other) or other == spot) }
+
+  @flags[place(spot)] = true
+}
+
+// True if the spots are the same, or touch by a side or a corner.
+pub spec fn touch(a: Spot, b: Spot) -> Bool {
+  -1 <= a.column - b.column <= 1 and -1 <= a.row - b.row <= 1
+}
+
+// True if `a` is `b`, or was scanned before it.
+pub spec fn is_no_later(a: Spot, b: Spot) -> Bool {
+  a.row < b.row or (a.row == b.row and a.column <= b.column)
+}
+
+// True if each spot after the first touches an earlier one, so that they're all in one piece.
+pub spec fn is_joined(group: [Spot]) -> Bool {
+  every later in 1..group.size {
+    any earlier in 0..later { touch(group[earlier], group[later]) }
+  }
+}
+
+// True if the group is in one piece, has every flagged spot that touches it, and starts with its
+// spot that was scanned first.
+pub spec fn is_whole(group: [Spot], book: Logbook, limit: Limit) -> Bool {
+  group.size > 0 and is_joined(group) and every spot in group {
+    limit.flags(book, spot) and is_no_later(group[0], spot) and every other: Spot {
+      if touch(spot, other) and limit.flags(book, other) { group.has(other) }
+    }
+  }
+}
+
+spec fn times_in(groups: [List<Spot>], spot: Spot) -> Int {
+  groups.sum(group => group.count_of(spot))
+}
+
+// True if the marks are those that there were, and one for each spot of the group.
+spec fn Marks.adds(self, had: Marks, group: [Spot]) -> Bool {
+  every spot: Spot {
+    group.count_of(spot) == (if @holds(spot) and not had.holds(spot) { 1 } else { 0 })
+      and if had.holds(spot) { @holds(spot) }
+  }
+}
+
+spec fn Marks.surround(self, centre: Spot, book: Logbook, limit: Limit) -> Bool {
+  every spot: Spot {
+    if touch(centre, spot) and limit.flags(book, spot) { @holds(spot) }
+  }
+}
+
+// True if only flagged spots are marked, and no group is marked in part.
+spec fn Marks.are_whole(self, book: Logbook, limit: Limit) -> Bool {
+  every spot: Spot {
+    if @holds(spot) { limit.flags(book, spot) and @surround(spot, book, limit) }
+  }
+}
+
+// True if every flagged spot is marked, up to but not including this place in the scan.
+spec fn Marks.reach(self, row: Int, column: Int, book: Logbook, limit: Limit) -> Bool {
+  every spot: Spot {
+    if limit.flags(book, spot) and (spot.row < row or (spot.row == row and spot.column < column)) {
+      @holds(spot)
+    }
+  }
+}
 
 // Each group starts with its spot that was scanned first, and the groups are in that order too.
 pub fn find(book: Logbook, limit: Limit) -> List<List<Spot>> {
+  claim every spot: Spot {
+    times_in(result, spot) == if limit.flags(book, spot) { 1 } else { 0 }
+  }
+
+  claim every group in result { is_whole(group, book, limit) }
+
   zone = limit.zone
   var groups = List<List<Spot>>(), grouped = Marks.new(zone.bottom)
   for row in zone.top..zone.bottom + 1 {
+    invariant grouped.are_whole(book, limit) and grouped.reach(row, 0, book, limit)
+    invariant every spot: Spot {
+      times_in(groups, spot) == if grouped.holds(spot) { 1 } else { 0 }
+    }
+
+    invariant every group in groups { is_whole(group, book, limit) }
+
     for column in zone.left..zone.right + 1 {
+      invariant grouped.are_whole(book, limit) and grouped.reach(row, column, book, limit)
+      invariant every spot: Spot {
+        times_in(groups, spot) == if grouped.holds(spot) { 1 } else { 0 }
+      }
+
+      invariant every group in groups { is_whole(group, book, limit) }
+
       spot = Spot { column, row }
       if not grouped.has(spot) and limit.kind_at(book, spot).forms_area {
         groups.push(spread_from(spot, book, limit, edit grouped))
@@ -34,9 +129,22 @@ pub fn find(book: Logbook, limit: Limit) -> List<List<Spot>> {
 
 // The group is its own queue of spots to look around, since recursion would run out of stack.
 fn spread_from(first: Spot, book: Logbook, limit: Limit, edit grouped: Marks) -> List<Spot> {
+  proved require limit.flags(book, first) and not grouped.holds(first)
+  proved require grouped.are_whole(book, limit)
+    and grouped.reach(first.row, first.column, book, limit)
+  claim grouped.adds(old grouped, result) and grouped.holds(first)
+  claim grouped.are_whole(book, limit)
+  claim is_whole(result, book, limit)
+
   var group: List<Spot> = [first], done = 0
   grouped.add(first)
   while done < group.size {
+    invariant done <= group.size and group.size > 0 and group[0] == first
+    invariant grouped.adds(old grouped, group)
+    invariant is_joined(group)
+    invariant every spot in group { limit.flags(book, spot) }
+    invariant every at in 0..done { grouped.surround(group[at], book, limit) }
+
     add_neighbours(group[done], book, limit, edit group, edit grouped)
     done += 1
   }
@@ -51,9 +159,41 @@ fn add_neighbours(
   edit group: List<Spot>,
   edit grouped: Marks,
 ) {
+  claim (old group).is_prefix_of(group)
+  claim grouped.adds(old grouped, group[(old group).size..])
+  claim every at in (old group).size..group.size {
+    touch(centre, group[at]) and limit.flags(book, group[at])
+  }
+
+  claim grouped.surround(centre, book, limit)
+
   zone = limit.zone
   for row in max(centre.row - 1, zone.top)..min(centre.row + 1, zone.bottom) + 1 {
+    invariant (old group).is_prefix_of(group)
+    invariant grouped.adds(old grouped, group[(old group).size..])
+    invariant every at in (old group).size..group.size {
+      touch(centre, group[at]) and limit.flags(book, group[at])
+    }
+
+    invariant every spot: Spot {
+      if touch(centre, spot) and limit.flags(book, spot) and spot.row < row { grouped.holds(spot) }
+    }
+
     for column in max(centre.column - 1, zone.left)..min(centre.column + 1, zone.right) + 1 {
+      invariant (old group).is_prefix_of(group)
+      invariant grouped.adds(old grouped, group[(old group).size..])
+      invariant every at in (old group).size..group.size {
+        touch(centre, group[at]) and limit.flags(book, group[at])
+      }
+
+      invariant every spot: Spot {
+        if touch(centre, spot)
+            and limit.flags(book, spot)
+            and (spot.row < row or (spot.row == row and spot.column < column)) {
+          grouped.holds(spot)
+        }
+      }
+
       spot = Spot { column, row }
       if not grouped.has(spot) and limit.kind_at(book, spot).forms_area {
         grouped.add(spot)

@@ -36,7 +36,32 @@ pub fn reading_at(book: Logbook, spot: Spot) -> Reading {
   book.rows[spot.row - 1].readings[spot.column - 1]
 }
 
+// The book's reading for a spot, unless its row is suspect or wasn't scanned.
+pub spec fn checked_reading(book: Logbook, spot: Spot) -> Reading? {
+  row = book.rows.get(spot.row - 1) else return none
+  if book.is_suspect(row) { none } else { row.readings.get(spot.column - 1) }
+}
+
+pub spec fn Limit.kind_of(self, book: Logbook, spot: Spot) -> Kind {
+  match checked_reading(book, spot) {
+    none => :unchecked
+    some(:thickness(metal)) if @least - metal > 50 => :thin
+    some(:thickness(metal)) if metal - @least >= 50 => :clear
+    some(:thickness(_)) => :borderline
+    some(:doubtful(_)) => :doubtful
+    some(:unmeasured) => :unmeasured
+  }
+}
+
+// True if the spot is in the zone, and is of a kind that has to be in an area.
+pub spec fn Limit.flags(self, book: Logbook, spot: Spot) -> Bool {
+  @zone.has(spot) and @kind_of(book, spot) is :thin | :borderline | :doubtful | :unmeasured
+}
+
 pub fn Limit.kind_at(self, book: Logbook, spot: Spot) -> Kind {
+  claim result == @kind_of(book, spot)
+  claim (result is :unchecked) == is_unchecked(book, spot.row)
+
   if is_unchecked(book, spot.row) { return :unchecked }
 
   match reading_at(book, spot) {
