@@ -57,7 +57,7 @@ pub spec fn is_whole(group: [Spot], book: Logbook, limit: Limit) -> Bool {
   }
 }
 
-spec fn times_in(groups: [List<Spot>], spot: Spot) -> Int {
+pub spec fn times_in(groups: [List<Spot>], spot: Spot) -> Int {
   groups.sum(group => group.count_of(spot))
 }
 

@@ -1,6 +1,6 @@
 // Judges a survey against a repair limit: what to repair, recheck or rescan, and the verdict.
-import ./groups
-import ./limit { Kind, Limit, Zone, is_unchecked, reading_at }
+import ./groups { is_no_later, is_whole }
+import ./limit { Kind, Limit, Zone, checked_reading, is_unchecked, reading_at }
 import ./logbook { Logbook }
 import ./probe { Position, Spot }
 import ./units { Microns }
@@ -21,9 +21,105 @@ pub data Rescan { top: Position, bottom: Position }
 
 pub data Judgement { limit: Limit, areas: List<Area>, rescans: List<Rescan>, verdict: Verdict }
 
+spec fn times_in_areas(areas: [Area], spot: Spot) -> Int {
+  areas.sum(area => area.spots.count_of(spot))
+}
+
+spec fn times_in_rescans(rescans: [Rescan], row: Int) -> Int {
+  rescans.count(rescan => rescan.top <= row <= rescan.bottom)
+}
+
+// True if this is the smallest rectangle around the spots.
+spec fn is_outline(bounds: Zone, spots: [Spot]) -> Bool {
+  spots.all(spot => bounds.has(spot))
+    and spots.any(spot => spot.column == bounds.left)
+    and spots.any(spot => spot.column == bounds.right)
+    and spots.any(spot => spot.row == bounds.top)
+    and spots.any(spot => spot.row == bounds.bottom)
+}
+
+spec fn ThinSpot.leads(self, metal: Int, spot: Spot) -> Bool {
+  @metal < metal or (@metal == metal and is_no_later(@spot, spot))
+}
+
+// True if this is the thinnest of the spots and is thin, or else none of them is thin.
+spec fn is_thinnest(thinnest: ThinSpot?, spots: [Spot], book: Logbook, limit: Limit) -> Bool {
+  some(thin) = thinnest else return spots.all(spot => limit.kind_of(book, spot) is not :thin)
+  spots.has(thin.spot)
+    and limit.kind_of(book, thin.spot) is :thin
+    and checked_reading(book, thin.spot) == :thickness(thin.metal)
+    and every spot in spots {
+      if checked_reading(book, spot) is some(:thickness(metal)) { thin.leads(metal, spot) }
+    }
+}
+
+spec fn Area.is_right(self, book: Logbook, limit: Limit) -> Bool {
+  is_whole(@spots, book, limit)
+    and @kinds == @spots.map(spot => limit.kind_of(book, spot))
+    and is_outline(@bounds, @spots)
+    and is_thinnest(@thinnest, @spots, book, limit)
+}
+
+spec fn Area.may_precede(self, later: Area) -> Bool {
+  match (@thinnest, later.thinnest) {
+    (some(thin), some(other)) => thin.leads(other.metal, other.spot)
+    (some(_), none) => true
+    (none, some(_)) => false
+    (none, none) => @spots.first() is some(first)
+      and later.spots.first() is some(other)
+      and is_no_later(first, other)
+  }
+}
+
+// True if the runs are in order, with a gap between each two.
+spec fn are_apart(rescans: [Rescan]) -> Bool {
+  every index, rescan in rescans {
+    rescan.top <= rescan.bottom and (index == 0 or rescans[index - 1].bottom + 1 < rescan.top)
+  }
+}
+
 pub fn judge(book: Logbook, limit: Limit) -> Judgement {
-  areas = groups.find(book, limit).map(spots => area_of(spots, book, limit)).sorted_by(rank)
+  require every row in book.rows { row.readings.size >= limit.zone.right }
+  claim result.limit == limit
+
+  // Each spot in the zone that isn't clear is listed exactly once, and no other is.
+  claim every spot: Spot {
+    if limit.zone.has(spot) {
+      times_in_areas(result.areas, spot) + times_in_rescans(result.rescans, spot.row)
+        == if limit.kind_of(book, spot) is :clear { 0 } else { 1 }
+    } else {
+      times_in_areas(result.areas, spot) == 0
+    }
+  }
+
+  claim every area in result.areas { area.is_right(book, limit) }
+  claim every at in 1..result.areas.size { result.areas[at - 1].may_precede(result.areas[at]) }
+
+  // The rows to rescan are just the zone's unchecked ones, in unbroken runs.
+  claim are_apart(result.rescans)
+  claim every row: Position {
+    (times_in_rescans(result.rescans, row) > 0)
+      == (limit.zone.top <= row <= limit.zone.bottom and is_unchecked(book, row))
+  }
+
+  claim (result.verdict is :repair)
+    == any spot: Spot { limit.zone.has(spot) and limit.kind_of(book, spot) is :thin }
+  claim (result.verdict is :pass) == every spot: Spot {
+    if limit.zone.has(spot) { limit.kind_of(book, spot) is :clear }
+  }
+
+  areas = areas_in(book, limit)
   rescans = rescans_in(book, limit.zone)
+  prove every spot: Spot {
+    if limit.flags(book, spot) { areas.any(area => area.spots.has(spot)) }
+  }
+
+  prove if rescans.first() is some(rescan) {
+    times_in_rescans(rescans, rescan.top) > 0
+      and limit.kind_of(book, Spot { column: limit.zone.left, row: rescan.top }) is :unchecked
+  }
+
+  prove if areas.first() is some(area) { limit.flags(book, area.spots[0]) }
   verdict: Verdict = if areas.any(area => area.thinnest is not none) {
     :repair
   } else if areas.is_empty() and rescans.is_empty() {
@@ -35,12 +131,74 @@ pub fn judge(book: Logbook, limit: Limit) -> Judgement {
   Judgement { limit, areas, rescans, verdict }
 }
 
+// True if the spot's reading is within 0.05 mm of its real metal, or else isn't a trusted
+// thickness. That the gauge's readings are like this is only tested.
+spec fn reads_true(book: Logbook, spot: Spot, real: Microns) -> Bool {
+  if checked_reading(book, spot) is some(:thickness(metal)) {
+    -50 <= metal - real <= 50
+  } else {
+    true
+  }
+}
+
+pub proof fn metal_under_the_limit_never_passes(
+  book: Logbook,
+  limit: Limit,
+  spot: Spot,
+  real: Microns,
+) {
+  require every row in book.rows { row.readings.size >= limit.zone.right }
+  require limit.zone.has(spot), real < limit.least, reads_true(book, spot, real)
+
+  // It's listed too, even if some other spot settled the verdict.
+  claim if judge(book, limit) returns judged {
+    judged.verdict is not :pass
+      and times_in_areas(judged.areas, spot) + times_in_rescans(judged.rescans, spot.row) == 1
+  }
+}
+
+pub proof fn only_metal_under_the_limit_is_for_repair(book: Logbook, limit: Limit, real: Microns) {
+  require every row in book.rows { row.readings.size >= limit.zone.right }
+  claim if judge(book, limit) returns judged {
+    (judged.verdict is :repair) == judged.areas.any(area => area.thinnest is not none)
+      and every area in judged.areas {
+        if area.thinnest is some(thin) {
+          limit.zone.has(thin.spot)
+            and checked_reading(book, thin.spot) == :thickness(thin.metal)
+            and if reads_true(book, thin.spot, real) { real < limit.least }
+        }
+      }
+  }
+}
+
 // Returns the index of the area that the spot is in, if any.
 pub fn Judgement.area_with(self, spot: Spot) -> Size? {
+  claim if result is some(index) { @areas[index].spots.has(spot) }
+  claim if @areas.any(area => area.spots.has(spot) and is_outline(area.bounds, area.spots)) {
+    result is not none
+  }
+
   @areas.find_where(area => area.bounds.has(spot) and area.spots.has(spot))
 }
 
+fn areas_in(book: Logbook, limit: Limit) -> List<Area> {
+  claim every spot: Spot {
+    times_in_areas(result, spot) == if limit.flags(book, spot) { 1 } else { 0 }
+  }
+
+  claim every area in result { area.is_right(book, limit) }
+  claim every at in 1..result.size { result[at - 1].may_precede(result[at]) }
+
+  found = groups.find(book, limit)
+  areas = found.map(spots => area_of(spots, book, limit))
+  prove every spot: Spot { times_in_areas(areas, spot) == groups.times_in(found, spot) }
+  areas.sorted_by(rank)
+}
+
 fn area_of(spots: [Spot], book: Logbook, limit: Limit) -> Area {
+  claim result.spots == spots
+  claim if is_whole(spots, book, limit) { result.is_right(book, limit) }
+
   Area {
     spots: copy spots,
     kinds: spots.map(spot => limit.kind_at(book, spot)),
@@ -50,6 +208,8 @@ fn area_of(spots: [Spot], book: Logbook, limit: Limit) -> Area {
 }
 
 fn bounds_of(spots: [Spot]) -> Zone {
+  claim is_outline(result, spots)
+
   var left = spots[0].column, top = spots[0].row, right = left, bottom = top
   for spot in spots {
     left = min(left, spot.column)
@@ -63,8 +223,12 @@ fn bounds_of(spots: [Spot]) -> Zone {
 
 // Returns none if no spot is thin.
 fn thinnest_of(spots: [Spot], book: Logbook, limit: Limit) -> ThinSpot? {
+  claim is_thinnest(result, spots, book, limit)
+
   var thinnest: ThinSpot? = none
-  for spot in spots {
+  for done, spot in spots {
+    invariant is_thinnest(thinnest, spots[..done], book, limit)
+
     if limit.kind_at(book, spot) is :thin and reading_at(book, spot) is :thickness(metal) {
       thin = ThinSpot { metal, spot }
       if thinnest is some(least) and not thin.comes_before(least) { continue }
@@ -89,8 +253,23 @@ fn rank(area: Area) -> (Bool, Microns, Position, Position) {
 }
 
 fn rescans_in(book: Logbook, zone: Zone) -> List<Rescan> {
+  claim every row: Position {
+    times_in_rescans(result, row)
+      == if zone.top <= row <= zone.bottom and is_unchecked(book, row) { 1 } else { 0 }
+  }
+
+  claim are_apart(result)
+
   var rescans = List<Rescan>()
   for row in zone.top..zone.bottom + 1 {
+    invariant every done: Position {
+      times_in_rescans(rescans, done)
+        == if zone.top <= done < row and is_unchecked(book, done) { 1 } else { 0 }
+    }
+
+    invariant are_apart(rescans)
+    invariant every rescan in rescans { zone.top <= rescan.top and rescan.bottom < row }
+
     if not is_unchecked(book, row) { continue }
 
     if edit rescans.last() is some(latest) and latest.bottom == row - 1 {

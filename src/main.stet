@@ -159,6 +159,18 @@ fn main() -> u8 {
     last sections returned parts and text == parts.join("\n").trim_end()
   }
 
+  // It's judged just if there's a limit, and the judgement that's printed is of that survey.
+  claim before judgement.judge(book, _) {
+    last survey.run returned found and identical(book, found.book)
+  }
+
+  claim before sections(given, _, shown, _) {
+    match given.repair_limit() {
+      some(asked) => last judgement.judge(_, asked) returned made and shown == made
+      none => shown is none and judgement.judge never called
+    }
+  }
+
   claim survey.run never called or Console.print called
 
   claim every survey.run(_) returned found {
