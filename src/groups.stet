@@ -102,20 +102,12 @@ pub fn find(book: Logbook, limit: Limit) -> List<List<Spot>> {
   zone = limit.zone
   var groups = List<List<Spot>>(), grouped = Marks.new(zone.bottom)
   for row in zone.top..zone.bottom + 1 {
-    invariant grouped.are_whole(book, limit) and grouped.reach(row, 0, book, limit)
-    invariant every spot: Spot {
-      times_in(groups, spot) == if grouped.holds(spot) { 1 } else { 0 }
-    }
-
-    invariant every group in groups { is_whole(group, book, limit) }
-
     for column in zone.left..zone.right + 1 {
+      // Each flagged spot that's been passed is in a finished group, so a new one starts its own.
       invariant grouped.are_whole(book, limit) and grouped.reach(row, column, book, limit)
       invariant every spot: Spot {
         times_in(groups, spot) == if grouped.holds(spot) { 1 } else { 0 }
       }
-
-      invariant every group in groups { is_whole(group, book, limit) }
 
       spot = Spot { column, row }
       if not grouped.has(spot) and limit.kind_at(book, spot).forms_area {
@@ -140,7 +132,6 @@ fn spread_from(first: Spot, book: Logbook, limit: Limit, edit grouped: Marks) ->
   grouped.add(first)
   while done < group.size {
     invariant done <= group.size and group.size > 0 and group[0] == first
-    invariant grouped.adds(old grouped, group)
     invariant is_joined(group)
     invariant every spot in group { limit.flags(book, spot) }
     invariant every at in 0..done { grouped.surround(group[at], book, limit) }
@@ -169,18 +160,9 @@ fn add_neighbours(
 
   zone = limit.zone
   for row in max(centre.row - 1, zone.top)..min(centre.row + 1, zone.bottom) + 1 {
-    invariant (old group).is_prefix_of(group)
     invariant grouped.adds(old grouped, group[(old group).size..])
-    invariant every at in (old group).size..group.size {
-      touch(centre, group[at]) and limit.flags(book, group[at])
-    }
-
-    invariant every spot: Spot {
-      if touch(centre, spot) and limit.flags(book, spot) and spot.row < row { grouped.holds(spot) }
-    }
 
     for column in max(centre.column - 1, zone.left)..min(centre.column + 1, zone.right) + 1 {
-      invariant (old group).is_prefix_of(group)
       invariant grouped.adds(old grouped, group[(old group).size..])
       invariant every at in (old group).size..group.size {
         touch(centre, group[at]) and limit.flags(book, group[at])

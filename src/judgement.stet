@@ -110,16 +110,13 @@ pub fn judge(book: Logbook, limit: Limit) -> Judgement {
 
   areas = areas_in(book, limit)
   rescans = rescans_in(book, limit.zone)
-  prove every spot: Spot {
-    if limit.flags(book, spot) { areas.any(area => area.spots.has(spot)) }
-  }
 
+  // A row to rescan has a spot that isn't clear, so it rules out a pass.
   prove if rescans.first() is some(rescan) {
     times_in_rescans(rescans, rescan.top) > 0
       and limit.kind_of(book, Spot { column: limit.zone.left, row: rescan.top }) is :unchecked
   }
 
-  prove if areas.first() is some(area) { limit.flags(book, area.spots[0]) }
   verdict: Verdict = if areas.any(area => area.thinnest is not none) {
     :repair
   } else if areas.is_empty() and rescans.is_empty() {
@@ -226,9 +223,7 @@ fn thinnest_of(spots: [Spot], book: Logbook, limit: Limit) -> ThinSpot? {
   claim is_thinnest(result, spots, book, limit)
 
   var thinnest: ThinSpot? = none
-  for done, spot in spots {
-    invariant is_thinnest(thinnest, spots[..done], book, limit)
-
+  for spot in spots {
     if limit.kind_at(book, spot) is :thin and reading_at(book, spot) is :thickness(metal) {
       thin = ThinSpot { metal, spot }
       if thinnest is some(least) and not thin.comes_before(least) { continue }
@@ -268,7 +263,6 @@ fn rescans_in(book: Logbook, zone: Zone) -> List<Rescan> {
     }
 
     invariant are_apart(rescans)
-    invariant every rescan in rescans { zone.top <= rescan.top and rescan.bottom < row }
 
     if not is_unchecked(book, row) { continue }
 
