@@ -45,8 +45,27 @@ Build it with `stet build -o skingauge`. It reads and writes no files.
     Any spot that isn't trusted may be thinner.
     Capture memory: 60,640 samples moved, 7.5% of reading it whole
 
-It exits with 0 if every check was good, 1 if a check or a calibration failed, and 2 for a wrong
-option. `--help` lists the options. The largest panel, of 1,000 by 1,000 spots, takes about 2 seconds.
+It exits with 1 if a check or a calibration failed, and 2 for a wrong option. Otherwise it exits with 0,
+unless a limit gives a verdict of REPAIR (3) or RECHECK (4). `--help` lists the options. The largest
+panel, of 1,000 by 1,000 spots, takes 2 to 3 seconds, and a limit adds about a tenth of a second.
+
+## Judging against a repair limit
+
+`--limit MM` gives the least thickness allowed, and `--zone LEFT TOP RIGHT BOTTOM` judges only those
+columns and rows. A reading is thin if it's more than 0.05 mm under the limit, clear if it's at least
+0.05 mm over, and otherwise borderline. Spots that aren't clear are listed after the summary, as areas to
+repair or recheck, or as rows to rescan. NOTES.md has the exact rules. The survey above, with
+`--limit 1.44 --zone 20 1 32 12`, ends:
+
+    Limit: 1.440 mm in columns 20-32, rows 1-12, allowing 0.05 mm for error
+      1. REPAIR columns 22-26, rows 7-8: 5 thin, 3 borderline
+         thinnest 1.08 mm, 33% lost, at column 24, row 8; may be larger and thinner
+      2. RECHECK column 20, rows 2-3: 2 unmeasured
+      3. RECHECK column 30, row 2: 1 unmeasured
+      4. RECHECK column 30, row 5: 1 unmeasured
+      5. RECHECK column 30, row 8: 1 unmeasured
+      RESCAN rows 9-12
+    Verdict: REPAIR
 
 ## Things to try
 
@@ -59,6 +78,8 @@ option. `--help` lists the options. The largest panel, of 1,000 by 1,000 spots, 
 | `./skingauge --fault drift --fault-row 1` | A drift that passes one check and fails the next |
 | `./skingauge --fault knock --check-every 16 --truth` | What it costs to check only at the end |
 | `./skingauge --fault cable` | A survey that has to stop |
+| `./skingauge --limit 1.44 --explain 9 5 --truth` | A spot's area, and what became of the metal that's really under the limit |
+| `./skingauge --limit 1.44 --zone 16 1 28 16` | A zone that passes |
 
     Column 20, row 8: 1.60 mm
       gain            5.8 dB at echo 1, and 3.2 dB more at echo 2
@@ -108,7 +129,20 @@ answers are true of the metal.
 - `--explain` gives the same reading as the map, and says if its row is suspect. It's given that spot's
   own echoes to draw.
 - Valid options get one survey, and its report is printed. The exit code is then 1 if a check failed or
-  the survey stopped, and 0 otherwise. That each option reaches the survey and the map is only tested.
+  the survey stopped, and otherwise that of the verdict, or 0 with no limit. That each option reaches the
+  survey, the map and the limit is only tested.
+
+**The repair limit**
+- If trusted readings are within 0.05 mm of the truth, metal in the zone that's under the limit never
+  passes, and each REPAIR has a trusted reading of metal that's really under it. That they are within
+  0.05 mm is only tested.
+- The verdict is REPAIR exactly when a spot in the zone is thin, and PASS exactly when all are clear.
+- Each spot in the zone that isn't clear is in exactly one area or row to rescan, and no clear spot is.
+  The rows to rescan are just the zone's suspect and unscanned ones, in unbroken runs from the top.
+- An area is in one piece, inside the zone, and has every spot that should join it. Its columns and rows,
+  its spots' kinds and its thinnest reading are right, and the areas are in the order that NOTES.md gives.
+- The report is worded from the judgement of the survey that was run. The wording is only tested, with its
+  counts, the loss, the "may be" endings and the `limit` line of `--explain`.
 
 **The capture memory**
 - Windows are moved only while a spot or a step is sounded: at most four, and none unless its echoes are
@@ -127,6 +161,9 @@ These compare the gauge with the simulated panel, so they're only as good as its
 - One false echo, such as noise could give, never leads to a wrong thickness.
 - A probe that's no more than half wet leaves its spot unmeasured.
 - With any of the faults, a trusted thickness is within 0.05 mm of the truth.
+- With any of the faults, a spot never passes a limit just above its real metal, and is never for repair
+  at a limit equal to it.
+- A limit and a zone change nothing in the map, the calibration log, the summary or the samples moved.
 
 So are the gain ramp, the correlation and the simulator, and the rest of the output: the calibration log
 with the rows that it names, the ruler, the legend, `--explain`'s workings and `--truth`.
@@ -140,4 +177,5 @@ capture memory, are checked as the program runs wherever the compiler couldn't p
 
 src/probe.stet is the probe's datasheet and port, and src/sim/ is all that lies behind it. The gauge
 goes from `driver` and `correlate`, through `agreement`, `calibration` and `reading`, to `logbook` and
-`survey`. `map`, `report`, `explain` and `truth` print what it found.
+`survey`. `limit`, `groups` and `judgement` hold its readings against a repair limit. `map`, `report`,
+`findings`, `explain` and `truth` print what it found.
