@@ -47,7 +47,7 @@ Build it with `stet build -o skingauge`. It reads and writes no files.
 
 It exits with 1 if a check or a calibration failed, and 2 for a wrong option. Otherwise it exits with 0,
 unless a limit gives a verdict of REPAIR (3) or RECHECK (4). `--help` lists the options. The largest
-panel, of 1,000 by 1,000 spots, takes 2 to 3 seconds, and a limit adds about a tenth of a second.
+panel, of 1,000 by 1,000 spots, takes about 3 seconds, and a limit adds up to about 10%.
 
 ## Judging against a repair limit
 
