@@ -1,7 +1,12 @@
 # Notes
 
 ## Open questions
-None.
+1. May an allowance under 0.05 mm pass thin metal, or condemn sound metal? The ticket allows one, but a
+   trusted reading is only known to be within 0.05 mm, so as written it breaks rules 7 and 8. On the default
+   panel, `--limit 1.197 --allow 0.001 --zone 5 13 5 13` would PASS 1.196 mm of metal, and
+   `--limit 1.133 --allow 0.001 --zone 4 14 4 14` would REPAIR metal that isn't under the limit. For now the
+   rules win, as "The repair limit" says below. If a trainee should be able to get those wrong verdicts,
+   rules 7 and 8 need an exception.
 
 ## Rules that must always hold
 1. I'm only given a thickness when at least two echo intervals agree on it.
@@ -14,7 +19,10 @@ None.
 7. Metal in the zone that's under the limit never passes. Each spot there that isn't clear is in exactly
    one listed area or row to rescan.
 8. I'm only told REPAIR on a trusted reading, of metal that's really under the limit.
-9. A limit or a zone changes no reading, check or transfer.
+9. A limit, a zone or an allowance changes no reading, check or transfer. The map, the calibration log and
+   the summary stay the same.
+10. Widening the allowance never makes a spot clear or thin that wasn't.
+11. `--allow 0.05` prints just what no `--allow` does.
 
 ## Other rules
 
@@ -52,9 +60,13 @@ None.
 ### The repair limit
 - `--limit` has up to three decimals, and is above 0 and below the nominal. `--zone` needs it, includes
   its ends, and can't be reversed or off the panel. The whole panel is still scanned and drawn.
+- `--allow` needs `--limit`, has up to three decimals, and is above 0 and at most 0.5. It's 0.05 by default.
 - Every spot in a suspect or unscanned row is unchecked, even an unmeasured one. In the other rows, a
-  reading before rounding is thin if it's more than 0.05 mm under the limit, clear if it's at least
-  0.05 mm over it, and otherwise borderline. Doubtful and unmeasured spots are as on the map.
+  reading before rounding is thin if it's more than the allowance under the limit, clear if it's at least
+  the allowance over it, and otherwise borderline. Doubtful and unmeasured spots are as on the map.
+- An allowance under 0.05 mm is used unless it would make a spot in the zone thin or clear that's borderline
+  at 0.05 mm. Then 0.05 mm is used, and the report's second line says so and counts those spots.
+- The report's first line gives the allowance that was used, with two decimals, or three if the third isn't 0.
 - Thin, borderline, doubtful and unmeasured spots that touch by a side or a corner, within the zone, form
   an area. It's REPAIR if it has a thin spot, and otherwise RECHECK.
 - REPAIR areas come first, by their thinnest reading before rounding. A tie, within an area or between
