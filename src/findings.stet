@@ -1,6 +1,6 @@
 // Words a judgement against a repair limit.
 import ./judgement { Area, Judgement, ThinSpot }
-import ./limit { Kind, Zone, allowance, is_unchecked }
+import ./limit { Kind, Zone, gauge_error, is_unchecked }
 import ./logbook { Logbook }
 import ./probe { Position, Spot }
 import ./report { entry }
@@ -9,7 +9,7 @@ import ./units { Microns, exact_mm, mm }
 pub fn describe(judged: Judgement, book: Logbook, nominal: Microns) -> Text {
   zone = judged.limit.zone
   var text = "Limit: {exact_mm(judged.limit.least)} mm in {extent(zone)}, "
-  text.add("allowing {mm(allowance)} mm for error\n")
+  text.add("allowing {mm(gauge_error)} mm for error\n")
   for index, area in judged.areas {
     action = if area.thinnest is none { "RECHECK" } else { "REPAIR" }
     text.add("  {index + 1}. {action} {extent(area.bounds)}: {counts(area.kinds)}\n")

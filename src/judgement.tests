@@ -1,3 +1,4 @@
+import ./limit { Allowance }
 import ./probe { Probe }
 import ./sim/bench { Bench, Fault, Mishap }
 import ./sim/panel { Panel, Plan }
@@ -53,6 +54,14 @@ test "a survey that stopped before its first row doesn't pass" {
   expect found.verdict == :recheck and found.rescans == [Rescan { top: 1, bottom: 2 }]
 }
 
+test "a wider allowance can join two areas, and turn a repair into a recheck" {
+  book = sketch.book("9.9")
+  (allowance, areas, verdict) =
+    each((200, 2, Verdict.repair), (201, 1, Verdict.repair), (500, 1, Verdict.recheck))
+  found = judge(book, Limit { ..sketch.limit_on("9.9"), least: 1400, allowance })
+  expect found.areas.size == areas and found.verdict == verdict
+}
+
 type Nominal = Int where 600 <= it <= 5000
 type Paint = Int where 0 <= it <= 200
 type FewRows = Int where 1 <= it <= 12
@@ -66,6 +75,7 @@ test "metal under the limit never passes, and no other is for repair" (
   fault: Fault?,
   fault_row: FewRows,
   rows_per_check: FewRows,
+  drawn: Allowance,
 ) {
   panel = Panel.generate(Plan { seed, columns: 4, rows: 12, nominal, paint })
   mishap = fault.map(chosen => Mishap { fault: chosen, row: fault_row })
@@ -77,8 +87,10 @@ test "metal under the limit never passes, and no other is for repair" (
     for column in 1..=4 {
       zone = Zone { left: column, top: row, right: column, bottom: row }
       real = panel.at(Spot { column, row }).metal
-      expect judge(found.book, Limit { least: real + 1, zone }).verdict != :pass
-      expect judge(found.book, Limit { least: real, zone }).verdict != :repair
+      for allowance in [1, 50, drawn] {
+        expect judge(found.book, Limit { least: real + 1, zone, allowance }).verdict != :pass
+        expect judge(found.book, Limit { least: real, zone, allowance }).verdict != :repair
+      }
     }
   }
 }

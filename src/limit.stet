@@ -4,7 +4,9 @@ import ./probe { Position, Spot }
 import ./reading { Reading }
 import ./units { Microns }
 
-pub const allowance = 50  // A trusted reading is within this many microns of the truth.
+pub const gauge_error = 50  // A trusted reading is within this many microns of the truth.
+
+pub type Allowance = Int where 1 <= it <= 500  // Its units are microns.
 
 // A rectangle of spots, which includes its edges.
 pub data Zone { left: Position, top: Position, right: Position, bottom: Position }
@@ -14,8 +16,9 @@ pub fn Zone.has(self, spot: Spot) -> Bool {
   @left <= spot.column <= @right and @top <= spot.row <= @bottom
 }
 
-// `least` is the least thickness that's allowed in the zone.
-pub data Limit { least: Microns, zone: Zone }
+// `least` is the least thickness that's allowed in the zone, and `allowance` is the error that the
+// user asks to allow for.
+pub data Limit { least: Microns, zone: Zone, allowance: Allowance = gauge_error }
 
 // The kinds are in the order that they're counted in.
 pub table Kind | forms_area: Bool {
@@ -42,15 +45,19 @@ pub spec fn checked_reading(book: Logbook, spot: Spot) -> Reading? {
   if book.is_suspect(row) { none } else { row.readings.get(spot.column - 1) }
 }
 
-pub spec fn Limit.kind_of(self, book: Logbook, spot: Spot) -> Kind {
+pub spec fn Limit.kind_allowing(self, error: Int, book: Logbook, spot: Spot) -> Kind {
   match checked_reading(book, spot) {
     none => :unchecked
-    some(:thickness(metal)) if @least - metal > 50 => :thin
-    some(:thickness(metal)) if metal - @least >= 50 => :clear
+    some(:thickness(metal)) if @least - metal > error => :thin
+    some(:thickness(metal)) if metal - @least >= error => :clear
     some(:thickness(_)) => :borderline
     some(:doubtful(_)) => :doubtful
     some(:unmeasured) => :unmeasured
   }
+}
+
+pub spec fn Limit.kind_of(self, book: Logbook, spot: Spot) -> Kind {
+  @kind_allowing(if @allowance < 50 { 50 } else { @allowance }, book, spot)
 }
 
 // True if the spot is in the zone, and is of a kind that has to be in an area.
@@ -58,15 +65,21 @@ pub spec fn Limit.flags(self, book: Logbook, spot: Spot) -> Bool {
   @zone.has(spot) and @kind_of(book, spot) is :thin | :borderline | :doubtful | :unmeasured
 }
 
+// A reading within the gauge's own error of the limit could be of metal on either side of it, so it
+// stays borderline however small the allowance is.
 pub fn Limit.kind_at(self, book: Logbook, spot: Spot) -> Kind {
   claim result == @kind_of(book, spot)
   claim (result is :unchecked) == is_unchecked(book, spot.row)
 
+  @kind_with(max(@allowance, gauge_error), book, spot)
+}
+
+fn Limit.kind_with(self, margin: Allowance, book: Logbook, spot: Spot) -> Kind {
   if is_unchecked(book, spot.row) { return :unchecked }
 
   match reading_at(book, spot) {
-    :thickness(metal) if metal < @least - allowance => :thin
-    :thickness(metal) if metal >= @least + allowance => :clear
+    :thickness(metal) if metal < @least - margin => :thin
+    :thickness(metal) if metal >= @least + margin => :clear
     :thickness(_) => :borderline
     :doubtful(_) => :doubtful
     :unmeasured => :unmeasured

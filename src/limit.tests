@@ -17,6 +17,27 @@ test kind_of {
   :unmeasured, false         => :unmeasured
 }
 
+fn kind_read_as(metal: Microns, allowance: Allowance) -> Kind {
+  var book = Logbook.new()
+  sketch.add_row(edit book, [:thickness(metal)])
+  Limit { ..limit, allowance }.kind_at(book, Spot { column: 1, row: 1 })
+}
+
+test kind_read_as {
+  1363, 76  => :thin
+  1364, 76  => :borderline
+  1515, 76  => :borderline
+  1516, 76  => :clear
+  939, 500  => :thin
+  940, 500  => :borderline
+  1939, 500 => :borderline
+  1940, 500 => :clear
+  1389, 1   => :thin
+  1390, 1   => :borderline
+  1489, 1   => :borderline
+  1490, 1   => :clear
+}
+
 test "any spot in a suspect row is unchecked" (reading: Reading) {
   expect kind_of(reading, true) == :unchecked
 }
