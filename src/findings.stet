@@ -1,15 +1,14 @@
 // Words a judgement against a repair limit.
 import ./judgement { Area, Judgement, ThinSpot }
-import ./limit { Kind, Zone, gauge_error, is_unchecked }
+import ./limit { Kind, Limit, Zone, gauge_error, is_unchecked }
 import ./logbook { Logbook }
 import ./probe { Position, Spot }
 import ./report { entry }
-import ./units { Microns, exact_mm, mm }
+import ./units { Microns, exact_mm, given_mm, mm }
 
 pub fn describe(judged: Judgement, book: Logbook, nominal: Microns) -> Text {
   zone = judged.limit.zone
-  var text = "Limit: {exact_mm(judged.limit.least)} mm in {extent(zone)}, "
-  text.add("allowing {mm(gauge_error)} mm for error\n")
+  var text = heading(judged.limit, book)
   for index, area in judged.areas {
     action = if area.thinnest is none { "RECHECK" } else { "REPAIR" }
     text.add("  {index + 1}. {action} {extent(area.bounds)}: {counts(area.kinds)}\n")
@@ -23,6 +22,17 @@ pub fn describe(judged: Judgement, book: Logbook, nominal: Microns) -> Text {
   }
 
   text + "Verdict: {judged.verdict.word}\n"
+}
+
+fn heading(limit: Limit, book: Logbook) -> Text {
+  overruled = limit.overruled(book)
+  used = if overruled.is_empty() { limit.allowance } else { gauge_error }
+  line = "Limit: {exact_mm(limit.least)} mm in {extent(limit.zone)}, "
+    + "allowing {given_mm(used)} mm for error\n"
+  if overruled.is_empty() { return line }
+
+  "{line}  {given_mm(limit.allowance)} mm would add {counts(overruled)}, "
+    + "but isn't used: a reading can be {mm(gauge_error)} mm out\n"
 }
 
 // The last line of a spot's explanation.

@@ -1,6 +1,5 @@
 import random
 import ./judgement { judge }
-import ./limit { Limit }
 import ./probe { Spot }
 import ./reading { Reading }
 import ./sketch
@@ -21,6 +20,25 @@ test "the report lists the areas, and then the rows to rescan" {
     Verdict: REPAIR
 
     """
+}
+
+test "an allowance under the gauge's error is used, unless it would decide a spot in the zone" {
+  var book = Logbook.new()
+  sketch.add_row(edit book, [
+    :thickness(1415),
+    :thickness(1464),
+    :thickness(1414),
+    :thickness(1465),
+  ])
+  (right, ending) = each(
+    (2, "0.025 mm for error\n"),
+    (
+      4,
+      "0.05 mm for error\n  0.025 mm would add 1 thin, 1 clear, but isn't used: a reading can be 0.05 mm out\n",
+    ),
+  )
+  limit = Limit { least: 1440, zone: Zone { left: 1, top: 1, right, bottom: 1 }, allowance: 25 }
+  expect heading(limit, book) == "Limit: 1.440 mm in columns 1-{right}, row 1, allowing {ending}"
 }
 
 fn caveat_on(picture: Str) -> Text {
@@ -76,13 +94,13 @@ test "a spot is said to be in its own area, and not in one that surrounds it" {
 // What follows is a slow model of the report, from the ticket's words.
 data Cell { column: Int, row: Int, kind: Text, metal: Int }
 
-fn cell_of(column: Int, row: Int, reading: Reading?) -> Cell {
+fn cell_of(column: Int, row: Int, reading: Reading?, allowance: Int) -> Cell {
   (kind, metal) = match reading {
     none => ("unchecked", 0)
     some(:unmeasured) => ("unmeasured", 0)
     some(:doubtful(_)) => ("doubtful", 0)
-    some(:thickness(read)) if 1440 - read > 50 => ("thin", read)
-    some(:thickness(read)) if read - 1440 >= 50 => ("clear", read)
+    some(:thickness(read)) if 1440 - read > allowance => ("thin", read)
+    some(:thickness(read)) if read - 1440 >= allowance => ("clear", read)
     some(:thickness(read)) => ("borderline", read)
   }
 
@@ -149,8 +167,32 @@ fn area_by_hand(area: [Cell], cells: [Cell]) -> Text {
     }
 }
 
-fn report_by_hand(cells: [Cell]) -> Text {
-  var text = "Limit: 1.440 mm in {place_by_hand(cells)}, allowing 0.05 mm for error\n"
+fn figure_by_hand(allowance: Int) -> Text { copy "0.{allowance.zero_pad(3)}".trim_suffix("0") }
+
+// `asked` has the zone's cells by the allowance, and `usual` has them by 0.05 mm.
+fn report_by_hand(allowance: Int, asked: [Cell], usual: [Cell]) -> Text {
+  added = ["thin", "clear"]
+    .map(
+      kind => (
+        asked.count(cell => cell.kind == kind) - usual.count(cell => cell.kind == kind),
+        kind,
+      )
+    )
+    .filter(((count, _)) => count > 0)
+    .map(((count, kind)) => "{count} {kind}")
+  start = "Limit: 1.440 mm in {place_by_hand(asked)}, allowing"
+  figure = figure_by_hand(allowance)
+  if added.is_empty() {
+    return "{start} {figure} mm for error\n" + findings_by_hand(asked)
+  }
+
+  "{start} 0.05 mm for error\n  {figure} mm would add {added.join(", ")}, "
+    + "but isn't used: a reading can be 0.05 mm out\n"
+    + findings_by_hand(usual)
+}
+
+fn findings_by_hand(cells: [Cell]) -> Text {
+  var text = ""
   for index, area in areas_by_hand(cells) { text.add("  {index + 1}. {area_by_hand(area, cells)}") }
   for run in cells.chunks_by(cell => cell.kind == "unchecked") {
     if run[0].kind != "unchecked" { continue }
@@ -163,18 +205,27 @@ fn report_by_hand(cells: [Cell]) -> Text {
 }
 
 // These few make ties common, and lie on each side of each boundary.
-const flaws: List<Reading> = [
-  :thickness(1199),
-  :thickness(1200),
-  :thickness(1389),
-  :thickness(1390),
-  :thickness(1489),
-  :doubtful(:too_few),
-  :unmeasured,
-]
+fn flaws_for(allowance: Int) -> List<Reading> {
+  [
+    :thickness(1199),
+    :thickness(1200),
+    :thickness(1389),
+    :thickness(1390),
+    :thickness(1489),
+    :thickness(1439 - allowance),
+    :thickness(1440 - allowance),
+    :thickness(1439 + allowance),
+    :thickness(1440 + allowance),
+    :doubtful(:too_few),
+    :unmeasured,
+  ]
+}
 
 test "the report agrees with outlining the areas by hand" (seed: u32) {
-  var rng = random.new(seed), book = Logbook.new(), cells = List<Cell>()
+  var rng = random.new(seed), book = Logbook.new(), asked = List<Cell>(), usual = List<Cell>()
+  allowance = each(50, rng.between(1, 49), rng.between(51, 500))
+  flaws = flaws_for(allowance)
+  sound = Reading.thickness(1440 + max(allowance, 50))
   zone = Zone {
     left: rng.between(1, 4),
     top: rng.between(1, 4),
@@ -186,7 +237,7 @@ test "the report agrees with outlining the areas by hand" (seed: u32) {
   scanned = rng.between(6, 10)
   for row in 1..=10 {
     readings = List.filled_by(10, _ => {
-      if rng.below(100) < percent_flawed { flaws[rng.below(flaws.size)] } else { :thickness(1490) }
+      if rng.below(100) < percent_flawed { flaws[rng.below(flaws.size)] } else { sound }
     })
 
     is_suspect = rng.below(8) == 0
@@ -195,9 +246,12 @@ test "the report agrees with outlining the areas by hand" (seed: u32) {
 
     is_trusted = row <= scanned and not is_suspect
     for column in zone.left..=zone.right {
-      cells.push(cell_of(column, row, if is_trusted { readings[column - 1] } else { none }))
+      reading: Reading? = if is_trusted { readings[column - 1] } else { none }
+      asked.push(cell_of(column, row, reading, allowance))
+      usual.push(cell_of(column, row, reading, 50))
     }
   }
 
-  expect describe(judge(book, Limit { least: 1440, zone }), book, 1600) == report_by_hand(cells)
+  judged = judge(book, Limit { least: 1440, zone, allowance })
+  expect describe(judged, book, 1600) == report_by_hand(allowance, asked, usual)
 }

@@ -74,6 +74,23 @@ pub fn Limit.kind_at(self, book: Logbook, spot: Spot) -> Kind {
   @kind_with(max(@allowance, gauge_error), book, spot)
 }
 
+// The kinds that the allowance alone would give to the zone's spots that stay borderline in spite
+// of it. If there are none, the allowance is used as it was asked for.
+pub fn Limit.overruled(self, book: Logbook) -> List<Kind> {
+  var kinds = List<Kind>()
+  if @allowance >= gauge_error { return kinds }
+
+  for row in @zone.top..@zone.bottom + 1 {
+    for column in @zone.left..@zone.right + 1 {
+      spot = Spot { column, row }
+      asked = @kind_with(@allowance, book, spot)
+      if asked != @kind_at(book, spot) { kinds.push(asked) }
+    }
+  }
+
+  kinds
+}
+
 fn Limit.kind_with(self, margin: Allowance, book: Logbook, spot: Spot) -> Kind {
   if is_unchecked(book, spot.row) { return :unchecked }
 

@@ -21,6 +21,18 @@ pub fn exact_mm(microns: Microns) -> Text { "{microns / 1000}.{(microns % 1000).
 
 expect exact_mm(5021) == "5.021"
 
+// For a figure that the user gave. It has two decimals, or three if the third isn't 0.
+pub fn given_mm(microns: Microns) -> Text {
+  if microns % 10 == 0 { mm(microns) } else { exact_mm(microns) }
+}
+
+test given_mm {
+  1   => "0.001"
+  76  => "0.076"
+  100 => "0.10"
+  500 => "0.50"
+}
+
 test mm {
   0    => "0.00"
   1594 => "1.59"
