@@ -3,7 +3,7 @@ import cli
 import ./explain
 import ./findings
 import ./judgement { Judgement }
-import ./limit { Limit, Zone }
+import ./limit { Limit, Zone, gauge_error }
 import ./map { Layout }
 import ./probe { Position, Probe, Spot }
 import ./report
@@ -21,6 +21,7 @@ type Nominal = Millimetres where 0.6 <= it <= 5, "has to be from 0.6 to 5 mm"
 type Paint = Millimetres where 0 <= it <= 0.2, "has to be from 0 to 0.2 mm"
 
 type Least = Millimetres where it > 0, "has to be above 0"
+type Allow = Millimetres where 0 < it <= 0.5, "has to be above 0 and at most 0.5 mm"
 type Edges = (Position, Position, Position, Position)
 
 // Calibrates a simulated ultrasonic probe, and maps the thinning in a made-up aircraft panel.
@@ -37,12 +38,14 @@ data Options {
   explain: List<(Position, Position)>,  // show the echoes behind one spot's reading
   truth: Bool,                          // show the real panel too, and the gauge's worst error
   limit: Least?,                        // judge the panel against this least thickness
+  allow: Allow?,                        // error to allow, above 0 and at most 0.5 (0.05 by default)
   zone: Edges?,                         // judge only these columns and rows
 }
   where fault is not none or fault_row is none, "--fault-row needs --fault",
     (fault_row else 1) <= rows, "--fault-row is beyond the last row",
     explain.all(((column, row)) => column <= columns and row <= rows), "--explain is off the panel",
     limit is not some(least) or least < nominal, "--limit has to be below the nominal",
+    limit is not none or allow is none, "--allow needs --limit",
     limit is not none or zone is none, "--zone needs --limit",
     zone is not some((left, top, right, bottom)) or (left <= right and top <= bottom),
     "--zone is reversed",
@@ -55,6 +58,7 @@ Options is cli.Cli {
   fault as "--fault",
   explain as "--explain COLUMN ROW",
   limit as "--limit MM",
+  allow as "--allow MM",
   zone as "--zone LEFT TOP RIGHT BOTTOM"
 }
 
@@ -87,7 +91,8 @@ fn Options.layout(self) -> Layout {
 
 fn Options.repair_limit(self) -> Limit? {
   (left, top, right, bottom) = @zone else (1, 1, @columns, @rows)
-  Limit { least: (try @limit).units, zone: Zone { left, top, right, bottom } }
+  allowance = @allow?.units else gauge_error
+  Limit { least: (try @limit).units, zone: Zone { left, top, right, bottom }, allowance }
 }
 
 fn title(plan: Plan) -> Text {

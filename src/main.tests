@@ -224,7 +224,7 @@ test "the loss is of the skin's own nominal thickness" with scenarios {
   })
 }
 
-test "a wrong limit or zone is refused by name" with scenarios {
+test "a wrong limit, allowance or zone is refused by name" with scenarios {
   (option, arguments) = each(
     ("--limit", "--limit 1.6"),
     ("--limit", "--limit 1 --nominal 0.9"),
@@ -232,6 +232,14 @@ test "a wrong limit or zone is refused by name" with scenarios {
     ("--limit", "--limit -1"),
     ("--limit", "--limit 1.4405"),
     ("--limit", "--limit 1000"),
+    ("--allow", "--allow 0.1"),
+    ("--allow", "--allow 0.05"),
+    ("--allow", "--limit 1.44 --allow 0.501"),
+    ("--allow", "--limit 1.44 --allow 0"),
+    ("--allow", "--limit 1.44 --allow -0.1"),
+    ("--allow", "--limit 1.44 --allow 0.0762"),
+    ("--allow", "--limit 1.44 --allow wide"),
+    ("--allow", "--limit 1.44 --allow"),
     ("--zone", "--zone 1 1 2 2"),
     ("--zone", "--limit 1 --zone 3 1 2 2"),
     ("--zone", "--limit 1 --zone 1 3 2 2"),
@@ -256,12 +264,75 @@ test "a limit can be anywhere between 0 and the nominal" with scenarios {
   })
 }
 
-test "a limit and a zone only add to what's printed" with scenarios {
+test "a limit, a zone and an allowance only add to what's printed" with scenarios {
   fault = each("", "--fault drift --fault-row 1", "--fault knock", "--fault cable")
   zone = each("", "--zone 2 2 5 3")
+  allow = each("", "--allow 0.001", "--allow 0.5")
   with_tool(() => {
     arguments = "--columns 8 --rows 9 --numbers {fault}"
     plain = run_command(arguments).stdout
-    expect run_command("{arguments} --limit 1.3 {zone}").stdout.starts_with("{plain}\nLimit: ")
+    expect run_command("{arguments} --limit 1.3 {zone} {allow}").stdout
+      .starts_with("{plain}\nLimit: ")
+  })
+}
+
+test "an allowance's whole report, and its exit code" with scenarios {
+  (name, exit_code, arguments) = each(
+    ("allow-wider", 3, "--limit 1.44 --allow 0.1 --truth --explain 9 13"),
+    ("allow-pass", 0, "--limit 1.44 --allow 0.076 --zone 16 1 28 16"),
+    (
+      "allow-boundaries",
+      3,
+      "--limit 1.442 --allow 0.073 --zone 1 10 12 16 --explain 5 11 --explain 4 11 --explain 5 16 --explain 4 16",
+    ),
+    ("allow-one-recheck", 3, "--limit 1.3 --allow 0.2 --zone 4 1 28 16 --truth"),
+    ("allow-widest", 4, "--limit 1.44 --allow 0.5 --zone 4 9 28 16"),
+    (
+      "allow-usual",
+      1,
+      "--panel 5 --rows 12 --fault knock --fault-row 11 --limit 1.44 --allow 0.05 --zone 20 1 32 12",
+    ),
+  )
+  with_tool(() => {
+    expect run_command(arguments) == CommandResult { exit_code, stdout: golden_text(name) }
+  })
+}
+
+test "an allowance of 0.05 mm is the same as none" with scenarios {
+  fault = each("", "--fault knock")
+  with_tool(() => {
+    arguments = "--limit 1.44 --truth --explain 9 13 {fault}"
+    expect run_command("{arguments} --allow 0.05") == run_command(arguments)
+  })
+}
+
+// The first spot reads 1.200 mm and is really 1.196. The second reads 1.128 and is really 1.133.
+test "a tiny allowance doesn't pass metal under the limit, or condemn metal that isn't"
+    with scenarios {
+  (arguments, added, truly_under) = each(
+    ("--limit 1.197 --zone 5 13 5 13", "1 clear", "1 borderline"),
+    ("--limit 1.133 --zone 4 14 4 14", "1 thin", "none"),
+  )
+  with_tool(() => {
+    result = run_command("{arguments} --allow 0.001 --truth")
+    expect result.exit_code == 4
+    expect result.stdout.contains("allowing 0.05 mm for error\n  0.001 mm would add {added}, but ")
+    expect result.stdout.ends_with("Truly under the limit: {truly_under}\n")
+  })
+}
+
+test "a small allowance is used where no reading is near the limit" with scenarios {
+  with_tool(() => {
+    result = run_command("--limit 1.44 --allow 0.025 --zone 16 1 28 16")
+    expect result.exit_code == 0
+    expect result.stdout.ends_with("allowing 0.025 mm for error\nVerdict: PASS\n")
+  })
+}
+
+test "the help gives the allowance's range" with scenarios {
+  with_tool(() => {
+    expect run_command("--help").stdout.lines().any(line => {
+      line.starts_with("  --allow MM ") and line.contains("above 0 and at most 0.5")
+    })
   })
 }
