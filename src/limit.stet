@@ -74,9 +74,27 @@ pub fn Limit.kind_at(self, book: Logbook, spot: Spot) -> Kind {
   @kind_with(max(@allowance, gauge_error), book, spot)
 }
 
+pub proof fn widening_makes_no_spot_clear_or_thin(
+  book: Logbook,
+  limit: Limit,
+  wider: Allowance,
+  spot: Spot,
+) {
+  require wider >= limit.allowance
+
+  spec widened = Limit { ..limit, allowance: wider }.kind_of(book, spot)
+  claim if widened is :clear | :thin { limit.kind_of(book, spot) == widened }
+}
+
 // The kinds that the allowance alone would give to the zone's spots that stay borderline in spite
 // of it. If there are none, the allowance is used as it was asked for.
 pub fn Limit.overruled(self, book: Logbook) -> List<Kind> {
+  claim result.is_empty() == every spot: Spot {
+    if @zone.has(spot) {
+      @kind_of(book, spot) == @kind_allowing(@allowance, book, spot)
+    }
+  }
+
   var kinds = List<Kind>()
   if @allowance >= gauge_error { return kinds }
 

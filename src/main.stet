@@ -90,6 +90,8 @@ fn Options.layout(self) -> Layout {
 }
 
 fn Options.repair_limit(self) -> Limit? {
+  claim if result is some(given) { given.allowance == (@allow else 0.05).units }
+
   (left, top, right, bottom) = @zone else (1, 1, @columns, @rows)
   allowance = @allow?.units else gauge_error
   Limit { least: (try @limit).units, zone: Zone { left, top, right, bottom }, allowance }
