@@ -52,10 +52,10 @@ panel, of 1,000 by 1,000 spots, takes about 3 seconds, and a limit adds up to ab
 ## Judging against a repair limit
 
 `--limit MM` gives the least thickness allowed, and `--zone LEFT TOP RIGHT BOTTOM` judges only those
-columns and rows. A reading is thin if it's more than 0.05 mm under the limit, clear if it's at least
-0.05 mm over, and otherwise borderline. Spots that aren't clear are listed after the summary, as areas to
-repair or recheck, or as rows to rescan. NOTES.md has the exact rules. The survey above, with
-`--limit 1.44 --zone 20 1 32 12`, ends:
+columns and rows. A reading is thin if it's more than the allowance for error under the limit, clear if
+it's at least that much over, and otherwise borderline. Spots that aren't clear are listed after the
+summary, as areas to repair or recheck, or as rows to rescan. NOTES.md has the exact rules. The survey
+above, with `--limit 1.44 --zone 20 1 32 12`, ends:
 
     Limit: 1.440 mm in columns 20-32, rows 1-12, allowing 0.05 mm for error
       1. REPAIR columns 22-26, rows 7-8: 5 thin, 3 borderline
@@ -66,6 +66,14 @@ repair or recheck, or as rows to rescan. NOTES.md has the exact rules. The surve
       5. RECHECK column 30, row 8: 1 unmeasured
       RESCAN rows 9-12
     Verdict: REPAIR
+
+The allowance is 0.05 mm, unless `--allow MM` gives your manual's figure. That has up to three decimals,
+is above 0 and at most 0.5, and needs `--limit`. A trusted reading can be 0.05 mm out, so a smaller
+allowance could pass thin metal or condemn sound metal. If it would make a spot thin or clear that's
+borderline at 0.05 mm, the report keeps to 0.05 mm, and says what your figure would have changed:
+
+    Limit: 1.440 mm in columns 1-32, rows 1-16, allowing 0.05 mm for error
+      0.025 mm would add 7 thin, 5 clear, but isn't used: a reading can be 0.05 mm out
 
 ## Things to try
 
@@ -80,6 +88,7 @@ repair or recheck, or as rows to rescan. NOTES.md has the exact rules. The surve
 | `./skingauge --fault cable` | A survey that has to stop |
 | `./skingauge --limit 1.44 --explain 9 5 --truth` | A spot's area, and what became of the metal that's really under the limit |
 | `./skingauge --limit 1.44 --zone 16 1 28 16` | A zone that passes |
+| `./skingauge --limit 1.3 --allow 0.2 --zone 4 1 28 16` | A wide allowance, which turns a REPAIR area into a RECHECK |
 
     Column 20, row 8: 1.60 mm
       gain            5.8 dB at echo 1, and 3.2 dB more at echo 2
@@ -130,19 +139,22 @@ answers are true of the metal.
   own echoes to draw.
 - Valid options get one survey, and its report is printed. The exit code is then 1 if a check failed or
   the survey stopped, and otherwise that of the verdict, or 0 with no limit. That each option reaches the
-  survey, the map and the limit is only tested.
+  survey, the map and the limit is only tested, apart from `--allow` and its default.
 
 **The repair limit**
 - If trusted readings are within 0.05 mm of the truth, metal in the zone that's under the limit never
-  passes, and each REPAIR has a trusted reading of metal that's really under it. That they are within
-  0.05 mm is only tested.
+  passes, and each REPAIR has a trusted reading of metal that's really under it, whatever the allowance.
+  That they are within 0.05 mm is only tested.
+- Each spot's kind goes by the allowance, or by 0.05 mm if that's more. Widening the allowance never makes
+  a spot clear or thin that wasn't.
+- An allowance is overruled exactly when it would give some spot in the zone a different kind from that.
 - The verdict is REPAIR exactly when a spot in the zone is thin, and PASS exactly when all are clear.
 - Each spot in the zone that isn't clear is in exactly one area or row to rescan, and no clear spot is.
   The rows to rescan are just the zone's suspect and unscanned ones, in unbroken runs from the top.
 - An area is in one piece, inside the zone, and has every spot that should join it. Its columns and rows,
   its spots' kinds and its thinnest reading are right, and the areas are in the order that NOTES.md gives.
-- The report is worded from the judgement of the survey that was run. The wording is only tested, with its
-  counts, the loss, the "may be" endings and the `limit` line of `--explain`.
+- The report is worded from the judgement of the survey that was run. The wording is only tested, with the
+  allowance that it names, its counts, the loss, the "may be" endings and the `limit` line of `--explain`.
 
 **The capture memory**
 - Windows are moved only while a spot or a step is sounded: at most four, and none unless its echoes are
@@ -161,9 +173,10 @@ These compare the gauge with the simulated panel, so they're only as good as its
 - One false echo, such as noise could give, never leads to a wrong thickness.
 - A probe that's no more than half wet leaves its spot unmeasured.
 - With any of the faults, a trusted thickness is within 0.05 mm of the truth.
-- With any of the faults, a spot never passes a limit just above its real metal, and is never for repair
-  at a limit equal to it.
-- A limit and a zone change nothing in the map, the calibration log, the summary or the samples moved.
+- With any of the faults and any allowance, a spot never passes a limit just above its real metal, and is
+  never for repair at a limit equal to it.
+- A limit, a zone and an allowance change nothing in the map, the calibration log, the summary or the
+  samples moved. `--allow 0.05` prints the same as no `--allow`.
 
 So are the gain ramp, the correlation and the simulator, and the rest of the output: the calibration log
 with the rows that it names, the ruler, the legend, `--explain`'s workings and `--truth`.
