@@ -101,16 +101,17 @@ borderline at 0.05 mm, the report keeps to 0.05 mm, and says what your figure wo
 
 ## What's proved
 
-The proofs run from what the probe answers to the text that's printed. They don't say that the probe's
-answers are true of the metal.
+The proofs start from what the probe answers, and don't say that its answers are true of the metal.
+They reach as far as the printed text for the maps, the summary's counts and its thinnest reading. For a
+repair limit they cover the judgement and the exit code, but not the printed report.
 
 **Two intervals agree**
 - A spot gets a thickness exactly when two of its echo intervals agree within 3 ns, and the interval
   that's used is within 1.5 ns of two that were measured.
 - Each interval runs from the echo in one window to the echo in the next, so none is counted twice or
-  timed from the surface. Each is within 42.5 ns of the time from the surface's echo to the first back
-  echo, so none skips an echo. That the gauge picks the true back echoes, and follows all that it can,
-  is only tested.
+  timed from the surface. Each is within 42.5 ns of the time from the surface's echo to the echo that's
+  taken as the first from the back. That the gauge picks the true echoes and follows all that it can is
+  only tested. So it's only tested that thin metal never reads double.
 - A calibration comes from the block's two steps. It reads them exactly, reads any other interval on
   the straight line through them, and never reads a shorter interval as thicker.
 
@@ -119,7 +120,7 @@ answers are true of the metal.
   contact that NOTES.md lists. That a badly coupled probe gives such echoes is only tested.
 - If the contact is plainly good, and an echo comes too soon to time, the spot is doubtful.
 - On both maps an unmeasured spot is always an `x`. The mark for sound metal is only given to a
-  thickness of at least 95% of nominal that isn't suspect.
+  reading of at least 95% of nominal that isn't suspect.
 
 **Calibration checks**
 - A check is good only if both steps read within 0.02 mm. Every check is logged, in its true order
@@ -132,9 +133,9 @@ answers are true of the metal.
   every row since the last good one.
 
 **What's printed**
-- Both maps show each logged reading in its place, and flag just the rows that the logbook suspects.
+- Both maps show each reading in its place, and flag just the suspect rows.
   The `--numbers` map gives a figure only for a thickness, to the nearest 0.01 mm.
-- The summary's counts are the logbook's, and its thinnest reading is the thinnest trusted one.
+- The summary's counts match the map, and its thinnest reading is the thinnest trusted one.
 - `--explain` gives the same reading as the map, and says if its row is suspect. It's given that spot's
   own echoes to draw.
 - Valid options get one survey, and its report is printed. The exit code is then 1 if a check failed or
@@ -145,22 +146,25 @@ answers are true of the metal.
 - If trusted readings are within 0.05 mm of the truth, metal in the zone that's under the limit never
   passes, and each REPAIR has a trusted reading of metal that's really under it, whatever the allowance.
   That they are within 0.05 mm is only tested.
-- Each spot's kind goes by the allowance, or by 0.05 mm if that's more. Widening the allowance never makes
-  a spot clear or thin that wasn't.
-- An allowance is overruled exactly when it would give some spot in the zone a different kind from that.
+- A trusted reading is thin, borderline or clear by your allowance, or by 0.05 mm if yours is smaller.
+  Widening the allowance never makes a spot clear or thin that wasn't.
+- Your allowance is set aside exactly when it's under 0.05 mm and would make a spot in the zone thin or
+  clear that's borderline at 0.05 mm.
 - The verdict is REPAIR exactly when a spot in the zone is thin, and PASS exactly when all are clear.
 - Each spot in the zone that isn't clear is in exactly one area or row to rescan, and no clear spot is.
   The rows to rescan are just the zone's suspect and unscanned ones, in unbroken runs from the top.
 - An area is in one piece, inside the zone, and has every spot that should join it. Its columns and rows,
-  its spots' kinds and its thinnest reading are right, and the areas are in the order that NOTES.md gives.
-- The report is worded from the judgement of the survey that was run. The wording is only tested, with the
-  allowance that it names, its counts, the loss, the "may be" endings and the `limit` line of `--explain`.
+  which of its spots are thin, borderline, doubtful or unmeasured, and its thinnest reading are right. The
+  areas are in the order that NOTES.md gives.
+- The judgement is of the survey that was run. Printing it is only tested: that every area and row to
+  rescan is listed, the words PASS, REPAIR and RECHECK, the allowance that's named and any line about
+  setting yours aside, the figures, the "may be" endings and the `limit` line of `--explain`.
 
 **The capture memory**
-- Windows are moved only while a spot or a step is sounded: at most four, and none unless its echoes are
-  timed. Each has 40 of the memory's 2,048 samples.
-- There's one sounding for each spot, and at most two for each check and each calibration. There are at
-  most two checks for each row, and the opening one.
+- Windows are moved only while the probe is on a spot or a step: at most four each time, and none unless
+  its echoes are timed. Each has 40 of the memory's 2,048 samples.
+- The probe is put down once for each spot, and at most twice for each check and each calibration. There
+  are at most two checks for each row, and the opening one.
 
 ## What's only tested
 
@@ -178,8 +182,9 @@ These compare the gauge with the simulated panel, so they're only as good as its
 - A limit, a zone and an allowance change nothing in the map, the calibration log, the summary or the
   samples moved. `--allow 0.05` prints the same as no `--allow`.
 
-So are the gain ramp, the correlation and the simulator, and the rest of the output: the calibration log
-with the rows that it names, the ruler, the legend, `--explain`'s workings and `--truth`.
+So are the gain ramp, the correlation and the simulator, and the rest of the output: the title, the
+calibration log with the rows that it names, the ruler, the legend, the "Capture memory" line,
+`--explain`'s workings and `--truth`.
 
 ## What's checked as it runs
 
