@@ -25,3 +25,38 @@
 2. **A second `--zone` silently replaces the first,** though `--explain` can be repeated. `--limit 1.44 --zone 6 1 15 7`
    gives REPAIR, and adding `--zone 16 1 28 16` gives PASS and exits with 0. The report does name the one zone that
    it judged, and it's usual for the last value of an option to win. Refusing a second zone would be safer.
+
+## 2027-01-09, at 6fa5690: one small bug
+
+### The bug
+1. **A report that can't be saved is lost without warning, unless the exit code would have been 0.**
+   - **Input:** `./skingauge --limit 1.44 > /dev/full`, which stands for a full disk. For a file that's cut short, in
+     bash: `(trap '' XFSZ; ulimit -f 5; ./skingauge --columns 60 --limit 1.44 > report)`.
+   - **Right answer:** a message that the output couldn't be written, and an exit code that isn't a verdict's. That's
+     what a PASS gets: with `--zone 16 1 28 16`, the first command says so and exits with 101. REPAIR and RECHECK are
+     ordinary results, and theirs are the reports that list work to do.
+   - **What it did:** both commands exit with 3 and print nothing on standard error, just as if the report had been
+     saved. The second one's file stops partway through the fourth of six REPAIR areas. It's as silent after a RECHECK
+     (`--limit 1.44 --zone 30 9 30 16`, exit 4) and a failed check (`--fault knock`, exit 1). The exit code is still
+     true of the panel, so nothing passes wrongly.
+
+### What I tried
+I kept to what the review above didn't list.
+- **The output that isn't proved.** 4,000 random surveys, with every fault and checks from every row to only at the
+  end, against a separate model. It covered the calibration log and the rows that it names, recalibrating and stopping,
+  both rulers, the legend's figures, the "Capture memory" count, and whether `--explain`'s intervals give the map's
+  reading. All agreed, and `--explain` and `--truth` changed nothing above them.
+- **Drift that a check lets through.** 2,000 surveys of 50,000 spots, most on 4 to 5 mm skins, where drift costs most.
+  The worst trusted reading was 0.033 mm out.
+- **Poor contact,** through a scratch caller. All of 40 million spots that were 0 to 50% wet were unmeasured. Of 40
+  million at 51 to 87%, the worst reading was 0.030 mm out. A few smooth spots at 51 to 55% (1 in 7,000) got a true
+  thickness, a little below the 56% in NOTES.md.
+- **The paint's ring in deep pitting.** 120 million spots where the paint's round trip is near the metal's, or half of
+  it. The worst was 0.036 mm out, and none was halved or doubled.
+- **The other options:** range ends, odd spellings, missing values and bytes that aren't text. Nothing panicked.
+- **The largest panel, with nearly all of it in one area,** and with a check after every row: at most 4 s and 74 MB.
+
+### For the owner to decide
+The two points above are still open. I'd add no other, but the gap in NOTES.md that the last review couldn't reach is
+real: `--panel 67557 --nominal 5 --explain 30 13` says that 3.82 mm of metal "may be under 0.5 mm". It came up on 3 of
+100,000 such panels, and the spot is rightly doubtful, so it passes nothing.
