@@ -336,3 +336,44 @@ test "the help gives the allowance's range" with scenarios {
     })
   })
 }
+
+test "a second zone, limit, allowance or panel is refused by name" with scenarios {
+  (option, arguments) = each(
+    ("--zone", "--limit 1.44 --zone 6 1 15 7 --zone 16 1 28 16"),
+    ("--limit", "--limit 1.58 --zone 16 1 28 16 --limit=1.44"),
+    ("--allow", "--limit 1.44 --allow 0.2 --allow 0.05 --zone 16 1 28 16"),
+    ("--panel", "--panel 5 --rows 4 --panel 5"),
+  )
+  with_tool(() => { expect run_command(arguments) == given_twice(option) })
+}
+
+fn given_twice(option: Str) -> CommandResult {
+  CommandResult { exit_code: 2, stderr: "skingauge: {option} was given twice (see --help)\n" }
+}
+
+test "no option's value can be given twice, however it's spelled" with scenarios {
+  once = [
+    "--panel 2", "--columns 3", "--rows 4", "--nominal 2", "--paint 0.1", "--check-every 2",
+    "--fault knock", "--fault-row 3", "--limit 1.5", "--allow 0.1", "--zone 1 1 2 2",
+  ]
+  given = once[each(0..once.size)]
+  (option, _) = given.cut(' ')
+
+  // Only a single value can be joined to its name.
+  joined = if option == "--zone" { copy given } else { given.replace(" ", "=") }
+  again = each(copy given, joined)
+  with_tool(() => {
+    arguments = once.join(" ")
+    expect run_command(arguments).stderr == ""
+    expect run_command("{arguments} {again}") == given_twice(option)
+    expect run_command("{again} {arguments}") == given_twice(option)
+  })
+}
+
+test "flags and explanations can be repeated" with scenarios {
+  with_tool(() => {
+    flags = "--numbers --truth --numbers --truth"
+    expect run_command("--columns 6 --rows 4 {flags} --explain 2 2 --explain 5 4 --explain 2 2")
+      == CommandResult { stdout: golden_text("repeated-flags") }
+  })
+}
