@@ -23,6 +23,7 @@
    the summary stay the same.
 10. Widening the allowance never makes a spot clear or thin that wasn't.
 11. `--allow 0.05` prints just what no `--allow` does.
+12. No value that I give is silently replaced by another.
 
 ## Other rules
 

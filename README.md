@@ -46,16 +46,21 @@ Build it with `stet build -o skingauge`. It reads and writes no files.
     Capture memory: 60,640 samples moved, 7.5% of reading it whole
 
 It exits with 1 if a check or a calibration failed, and 2 for a wrong option. Otherwise it exits with 0,
-unless a limit gives a verdict of REPAIR (3) or RECHECK (4). `--help` lists the options. The largest
-panel, of 1,000 by 1,000 spots, takes about 3 seconds, and a limit adds up to about 10%.
+unless a limit gives a verdict of REPAIR (3) or RECHECK (4).
+
+`--help` lists the options. One that takes a value is refused if it's given twice, even with the same
+value, apart from `--explain`. The largest panel, of 1,000 by 1,000 spots, takes about 3 seconds, and a
+limit adds up to about 10%.
 
 ## Judging against a repair limit
 
 `--limit MM` gives the least thickness allowed, and `--zone LEFT TOP RIGHT BOTTOM` judges only those
-columns and rows. A reading is thin if it's more than the allowance for error under the limit, clear if
-it's at least that much over, and otherwise borderline. Spots that aren't clear are listed after the
-summary, as areas to repair or recheck, or as rows to rescan. NOTES.md has the exact rules. The survey
-above, with `--limit 1.44 --zone 20 1 32 12`, ends:
+columns and rows. A run judges one zone, so run it again for another.
+
+A reading is thin if it's more than the allowance for error under the limit, clear if it's at least that
+much over, and otherwise borderline. Spots that aren't clear are listed after the summary, as areas to
+repair or recheck, or as rows to rescan. NOTES.md has the exact rules. The survey above,
+with `--limit 1.44 --zone 20 1 32 12`, ends:
 
     Limit: 1.440 mm in columns 20-32, rows 1-12, allowing 0.05 mm for error
       1. REPAIR columns 22-26, rows 7-8: 5 thin, 3 borderline
@@ -140,7 +145,8 @@ repair limit they cover the judgement and the exit code, but not the printed rep
   own echoes to draw.
 - Valid options get one survey, and its report is printed. The exit code is then 1 if a check failed or
   the survey stopped, and otherwise that of the verdict, or 0 with no limit. That each option reaches the
-  survey, the map and the limit is only tested, apart from `--allow` and its default.
+  survey, the map and the limit is only tested, apart from `--allow` and its default. So is refusing an
+  option that's given twice.
 
 **The repair limit**
 - If trusted readings are within 0.05 mm of the truth, metal in the zone that's under the limit never

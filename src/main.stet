@@ -193,7 +193,7 @@ fn main() -> u8 {
       }
   }
 
-  options = cli.read<Options>("skingauge") catch e { return cli.report(e) }
+  options = cli.read<Options>("skingauge", reject_repeats: true) catch e { return cli.report(e) }
   plan = options.plan()
   var bench = Bench.new(Panel.generate(plan), plan.seed, options.mishap())
   found = with Probe = edit bench { survey.run(options.route()) }
