@@ -180,6 +180,13 @@ fn main() -> u8 {
 
   claim survey.run never called or Console.print called
 
+  // Any code but 101 means that all that was printed got written, or that its reader stopped early.
+  claim after Console.print(_) returned _ {
+    result == 101 or Stdout.flush returned :done or Stdout.flush returned :failed(:closed)
+  }
+
+  claim never uses Stdout except [Console.print, Stdout.flush, cli.read, cli.report]
+
   claim every survey.run(_) returned found {
     result
       == if found.stop is not none or found.book.checks.any(check => not check.is_good()) {
