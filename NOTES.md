@@ -24,6 +24,7 @@
 10. Widening the allowance never makes a spot clear or thin that wasn't.
 11. `--allow 0.05` prints just what no `--allow` does.
 12. No value that I give is silently replaced by another.
+13. Unless my reader stops early, an exit code of 0, 1, 3 or 4 means that the whole report was written.
 
 ## Other rules
 
@@ -57,6 +58,8 @@
 - The same options always give the same output. A panel of another size is a different panel.
 - A fault strikes at the start of its row and lasts. A knock speeds the clock by 3%, and drift by
   0.08% a row for 50 rows. Both make metal read too thick.
+- Only a closed pipe counts as a reader that stops early. A terminal that hangs up or a connection that's
+  reset looks like a failing disk, and gives 101.
 
 ### The repair limit
 - `--limit` has up to three decimals, and is above 0 and below the nominal. `--zone` needs it, includes
@@ -79,7 +82,7 @@
   it "may be thinner" if it has a doubtful or unmeasured spot.
 - Each unbroken run of the zone's unchecked rows gets one RESCAN line, top first.
 - The verdict is REPAIR if any spot in the zone is thin, PASS if all are clear, and otherwise RECHECK.
-- The exit code is 1 if any check or calibration failed, even outside the zone. Otherwise it's 0 for PASS,
-  3 for REPAIR and 4 for RECHECK.
+- Once the report is written, the exit code is 1 if any check or calibration failed, even outside the zone.
+  Otherwise it's 0 for PASS, 3 for REPAIR and 4 for RECHECK.
 - With a limit, each `--explain` ends with the spot's kind and any area, or "outside the zone". `--truth`
   ends with the counts by kind of the zone's spots whose real metal is under the limit, or "none".

@@ -46,7 +46,10 @@ Build it with `stet build -o skingauge`. It reads and writes no files.
     Capture memory: 60,640 samples moved, 7.5% of reading it whole
 
 It exits with 1 if a check or a calibration failed, and 2 for a wrong option. Otherwise it exits with 0,
-unless a limit gives a verdict of REPAIR (3) or RECHECK (4).
+unless a limit gives a verdict of REPAIR (3) or RECHECK (4). But if any of the report can't be written, as
+on a full disk, it says so on standard error and exits with 101, whatever the survey found. A reader that
+stops early, such as `head -1`, gets no message. If the report wasn't all in its pipe by then, the code
+is 141.
 
 `--help` lists the options. One that takes a value is refused if it's given twice, even with the same
 value, apart from `--explain`. The largest panel, of 1,000 by 1,000 spots, takes about 3 seconds, and a
@@ -143,10 +146,13 @@ repair limit they cover the judgement and the exit code, but not the printed rep
 - The summary's counts match the map, and its thinnest reading is the thinnest trusted one.
 - `--explain` gives the same reading as the map, and says if its row is suspect. It's given that spot's
   own echoes to draw.
-- Valid options get one survey, and its report is printed. The exit code is then 1 if a check failed or
-  the survey stopped, and otherwise that of the verdict, or 0 with no limit. That each option reaches the
-  survey, the map and the limit is only tested, apart from `--allow` and its default. So is refusing an
-  option that's given twice.
+- Valid options get one survey, and its report is printed. That each option reaches the survey, the map
+  and the limit is only tested, apart from `--allow` and its default. So is refusing an option that's
+  given twice.
+- The exit code is then 101 unless the system says that the whole report was written, or that its reader
+  has gone. Otherwise it's 1 if a check failed or the survey stopped, and else that of the verdict, or 0
+  with no limit. That the system notices a full disk or a file cut short is only tested, as are the
+  message, and the silence and the 141 for a reader that stops early.
 
 **The repair limit**
 - If trusted readings are within 0.05 mm of the truth, metal in the zone that's under the limit never

@@ -1,5 +1,6 @@
 // skingauge: surveys a made-up aircraft panel with a simulated ultrasonic probe.
 import cli
+import io
 import ./explain
 import ./findings
 import ./judgement { Judgement }
@@ -152,7 +153,8 @@ fn sections(options: Options, found: Survey, judged: Judgement?, bench: Bench) -
 // Nothing else reads the slow capture memory, so the survey's limit holds for the whole program.
 claim never uses Probe except [survey.run]
 
-// Returns 1 if a calibration or a check failed, and otherwise the code of any verdict.
+// Returns 101 if the report couldn't be written, 1 if a calibration or a check failed, and
+// otherwise the code of any verdict.
 fn main() -> u8 {
   claim survey.run.calls.size <= 1
   claim survey.run called or cli.read<Options> failed _
@@ -189,7 +191,9 @@ fn main() -> u8 {
 
   claim every survey.run(_) returned found {
     result
-      == if found.stop is not none or found.book.checks.any(check => not check.is_good()) {
+      == if last Stdout.flush returned :failed(reason) and reason is not :closed {
+        101
+      } else if found.stop is not none or found.book.checks.any(check => not check.is_good()) {
         1
       } else {
         match judgement.judge.calls.last()?.result?.verdict {
@@ -206,6 +210,12 @@ fn main() -> u8 {
   found = with Probe = edit bench { survey.run(options.route()) }
   judged = options.repair_limit().map(given => judgement.judge(found.book, given))
   Console.print(sections(options, found, judged, bench).join("\n").trim_end())
+
+  // The runtime only reports lost output if main returns 0. If the reader has closed its pipe, the
+  // runtime ends quietly with 141, whatever main returns.
+  if Stdout.flush() is :failed(reason) and reason is not :closed {
+    return io.report(101, "The program couldn't write its standard output.")
+  }
 
   if found.stop is not none or found.book.checks.any(check => not check.is_good()) { return 1 }
   judged?.verdict.exit_code else 0
