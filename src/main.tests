@@ -99,6 +99,17 @@ test "the worst corrosion isn't put down to poor contact" with scenarios {
   })
 }
 
+// The first spot is really 3.82 mm thick, and the second is under 0.5 mm.
+test "echoes that are too close are put down to thin or pitted metal alike" with scenarios {
+  (name, exit_code, arguments) = each(
+    ("too-close-pitted", 0, "--panel 67557 --nominal 5 --explain 30 13"),
+    ("too-close-thin", 3, "--limit 1.44 --zone 6 1 15 7 --explain 10 5"),
+  )
+  with_tool(() => {
+    expect run_command(arguments) == CommandResult { exit_code, stdout: golden_text(name) }
+  })
+}
+
 test "an explanation says if its spot is suspect, or wasn't reached" with scenarios {
   with_tool(() => {
     expect explanation("--fault knock --explain 20 8")

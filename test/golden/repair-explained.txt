@@ -54,7 +54,7 @@ Limit: 1.440 mm in columns 1-32, rows 1-16, allowing 0.05 mm for error
   9. RECHECK column 30, row 14: 1 unmeasured
 Verdict: REPAIR
 
-Column 9, row 5: doubtful, as the echoes are too close to time, so the metal may be under 0.5 mm
+Column 9, row 5: doubtful, as the echoes are too close to time, so the metal may be under 0.5 mm or deeply pitted
   limit           doubtful, in area 1
 
 The true panel, which the gauge never sees
