@@ -109,6 +109,32 @@ test "pitting makes a spot doubtful, by fading its echoes or scattering their in
   expect not readings.has(:unmeasured)
 }
 
+// A doubt may just say what was heard. If it blames the metal, one of its causes has to be true.
+fn is_fair(doubt: Doubt, site: Site) -> Bool {
+  not doubt.meaning.contains("metal")
+    or (doubt.meaning.contains("under 0.5 mm") and site.metal < 520)
+    or (doubt.meaning.contains("deeply pitted") and site.roughness >= 30)
+}
+
+// This spans the metal, the paint and the pits that a panel can have.
+test "a doubt that blames the metal gives a cause that's really there" {
+  var seed: u32 = 0, thick_but_too_close = 0, misexplained = List<Site>()
+  for metal in 100..=5000 by 10 {
+    for paint in 0..=300 by 10 {
+      for roughness in [0, 15, 29, 40, 44, 45] {
+        seed += 1
+        site = Site { metal, paint, roughness }
+        :doubtful(doubt) = read_site(site, seed) else continue
+        if not is_fair(doubt, site) { misexplained.push(site) }
+        if metal > 1000 and doubt is :too_close { thick_but_too_close += 1 }
+      }
+    }
+  }
+
+  expect misexplained == []
+  expect thick_but_too_close > 0  // These are rare, so make sure that the sweep reaches some.
+}
+
 // The worst that noise could do: one of the windows holds a perfect echo, `shift` samples early.
 type FalseEcho { window: Int, shift: Int, moved: Size = 0 }
 
