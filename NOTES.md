@@ -46,7 +46,7 @@
   the echoes are too close to time, it's also poor if the face's is inverted and over 15. Where they
   aren't, it's also poor if the first back echo is upright.
 - In the deepest pitting, the paint's ring can rarely pass for the first back echo. The spot is then
-  doubtful, and `--explain` may say that it's too thin to time when it isn't.
+  doubtful, as too close to time, however thick it is.
 - A shade goes by the reading before it's rounded. So 1.516 mm of a 1.60 mm skin prints as 1.52, but is
   shaded as 5-10% lost.
 - Of three intervals, the first two that agree are averaged, and the other is ignored.

@@ -107,6 +107,10 @@ borderline at 0.05 mm, the report keeps to 0.05 mm, and says what your figure wo
       intervals       505.2 ns, 505.4 ns, 505.2 ns
       echo 1 alone    would read 1.92 mm, counting any paint as metal
 
+Where the echoes are too close to time, the metal may be under 0.5 mm or deeply pitted, and the gauge
+can't tell which. `--explain 10 5` gives that doubt for 0.40 mm of metal, and
+`--panel 67557 --nominal 5 --explain 30 13` gives it for 3.82 mm.
+
 ## What's proved
 
 The proofs start from what the probe answers, and don't say that its answers are true of the metal.
@@ -186,6 +190,7 @@ These compare the gauge with the simulated panel, so they're only as good as its
 - Pitted, very thin or badly coupled metal gets a nearly right thickness or none, and never a double one.
 - Under a well seated probe, smooth metal of 0.10 to 0.44 mm is doubtful and not unmeasured, except under
   the very thin paint that NOTES.md names, or over 0.25 mm of it.
+- Where the echoes are too close to time, the metal really is under 0.52 mm or deeply pitted.
 - One false echo, such as noise could give, never leads to a wrong thickness.
 - A probe that's no more than half wet leaves its spot unmeasured.
 - With any of the faults, a trusted thickness is within 0.05 mm of the truth.

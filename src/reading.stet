@@ -5,7 +5,7 @@ import ./driver { Sounding }
 import ./units { Microns }
 
 pub table Doubt | meaning: Str {
-  too_close     | "the echoes are too close to time, so the metal may be under 0.5 mm"
+  too_close     | "the echoes are too close to time, so the metal may be under 0.5 mm or deeply pitted"
   too_few       | "the echoes faded before there were two intervals"
   disagreeing   | "no two echo intervals agree"
 }
