@@ -1,12 +1,7 @@
 # Notes
 
 ## Open questions
-1. May an allowance under 0.05 mm pass thin metal, or condemn sound metal? The ticket allows one, but a
-   trusted reading is only known to be within 0.05 mm, so as written it breaks rules 7 and 8. On the default
-   panel, `--limit 1.197 --allow 0.001 --zone 5 13 5 13` would PASS 1.196 mm of metal, and
-   `--limit 1.133 --allow 0.001 --zone 4 14 4 14` would REPAIR metal that isn't under the limit. For now the
-   rules win, as "The repair limit" says below. If a trainee should be able to get those wrong verdicts,
-   rules 7 and 8 need an exception.
+None.
 
 ## Rules that must always hold
 1. I'm only given a thickness when at least two echo intervals agree on it.
@@ -69,7 +64,8 @@
   reading before rounding is thin if it's more than the allowance under the limit, clear if it's at least
   the allowance over it, and otherwise borderline. Doubtful and unmeasured spots are as on the map.
 - An allowance under 0.05 mm is used unless it would make a spot in the zone thin or clear that's borderline
-  at 0.05 mm. Then 0.05 mm is used, and the report's second line says so and counts those spots.
+  at 0.05 mm. Then 0.05 mm is used, and the report's second line says so and counts those spots. So a
+  small allowance never decides such a spot, and rules 7 and 8 have no exception.
 - The report's first line gives the allowance that was used, with two decimals, or three if the third isn't 0.
 - Thin, borderline, doubtful and unmeasured spots that touch by a side or a corner, within the zone, form
   an area. It's REPAIR if it has a thin spot, and otherwise RECHECK.
