@@ -30,7 +30,8 @@ None.
 - Two echo intervals agree within 3 ns, which is about 0.01 mm of aluminium. A check is good if both
   steps read within 0.02 mm.
 - Contact is judged only by the echoes. So very deep pitting is unmeasured too, and a probe that's only
-  56 to 78% wet, depending on the paint, can still give a true thickness.
+  56 to 78% wet, depending on the paint, can still give a true thickness. Rarely, so can one that's 54% wet,
+  or anywhere from 51 to 55%.
 - Where sound takes as long in the paint as in deeply pitted metal, the paint's ring falls on the next
   echo. Such a spot still gets a thickness. The worst error seen there is 0.038 mm, against 0.026 mm
   with no paint.

@@ -84,6 +84,15 @@ test "a probe that's no more than half wet leaves the spot unmeasured" (metal: M
   }
 }
 
+// These are among the few such spots that get a thickness, which NOTES.md allows.
+test "a probe that's just over half wet can still give a true thickness" {
+  (site, seed) = each(
+    (Site { metal: 2352, paint: 11, roughness: 9, contact: 54 }, u32(6811)),
+    (Site { metal: 1663, paint: 11, roughness: 8, contact: 52 }, u32(1_626_341)),
+  )
+  expect read_site(site, seed) is :thickness(read) and (read - site.metal).abs() <= 10
+}
+
 test "a half-dry probe's own echo isn't taken for the surface of very thin metal" {
   for metal in 50..=200 by 10 {
     for paint in 0..=60 by 5 {
