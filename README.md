@@ -154,9 +154,9 @@ repair limit they cover the judgement and the exit code, but not the printed rep
   and the limit is only tested, apart from `--allow` and its default. So is refusing an option that's
   given twice.
 - The exit code is then 101 unless the system says that the whole report was written, or that its reader
-  has gone. Otherwise it's 1 if a check failed or the survey stopped, and else that of the verdict, or 0
-  with no limit. That the system notices a full disk or a file cut short is only tested, as are the
-  message, and the silence and the 141 for a reader that stops early.
+  has gone. For a written report it's 1 if a check failed or the survey stopped, and otherwise that of the
+  verdict, or 0 with no limit. That the system notices a full disk or a file cut short is only tested.
+  So are the message, and what a reader that stops early gets.
 
 **The repair limit**
 - If trusted readings are within 0.05 mm of the truth, metal in the zone that's under the limit never
@@ -190,7 +190,7 @@ These compare the gauge with the simulated panel, so they're only as good as its
 - Pitted, very thin or badly coupled metal gets a nearly right thickness or none, and never a double one.
 - Under a well seated probe, smooth metal of 0.10 to 0.44 mm is doubtful and not unmeasured, except under
   the very thin paint that NOTES.md names, or over 0.25 mm of it.
-- Where the echoes are too close to time, the metal really is under 0.52 mm or deeply pitted.
+- Where a fully wet probe's echoes are too close to time, the metal is under 0.52 mm or deeply pitted.
 - One false echo, such as noise could give, never leads to a wrong thickness.
 - A probe that's no more than half wet leaves its spot unmeasured.
 - With any of the faults, a trusted thickness is within 0.05 mm of the truth.
