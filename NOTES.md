@@ -5,7 +5,15 @@ None.
 
 ## Rules that must always hold
 1. I'm only given a thickness when at least two echo intervals agree on it.
-2. Where the probe had poor contact I see "unmeasured", and never sound metal.
+2. Where the probe had poor contact I see "unmeasured", and never sound metal. Contact is judged only by
+   the echoes, heard with no gain, on the digitizer's scale of 127. It's poor if any of these is so:
+   - The surface's echo is under 45, or the face's is inverted and at least 80% as loud as the surface's.
+   - The first back echo is fainter than 8.
+   - The echoes are too close to time, and the face's is inverted and over 15.
+   - The echoes aren't too close to time, and the first back echo is upright.
+
+   So very deep pitting is unmeasured too, and a probe that's only 51 to 78% wet can still give a true
+   thickness, depending on the paint.
 3. When a calibration check fails, every reading since the last good check is marked suspect.
 4. Paint doesn't change the thickness that I'm given.
 5. A thickness that isn't marked suspect is close to the truth. Above all, thin metal never reads as
@@ -14,12 +22,16 @@ None.
 7. Metal in the zone that's under the limit never passes. Each spot there that isn't clear is in exactly
    one listed area or row to rescan.
 8. I'm only told REPAIR on a trusted reading, of metal that's really under the limit.
-9. A limit, a zone or an allowance changes no reading, check or transfer. The map, the calibration log and
-   the summary stay the same.
-10. Widening the allowance never makes a spot clear or thin that wasn't.
-11. `--allow 0.05` prints just what no `--allow` does.
-12. No value that I give is silently replaced by another.
-13. Unless my reader stops early, an exit code of 0, 1, 3 or 4 means that the whole report was written.
+9. A limit, a zone or an allowance changes no reading, check or transfer.
+10. Widening the allowance never makes a spot clear or thin that wasn't, and no allowance makes an
+    exception to rule 7 or 8. So one under 0.05 mm is used only if it would make no spot in the zone thin
+    or clear that's borderline at 0.05 mm. Otherwise 0.05 mm is used, and the report's second line says so
+    and counts those spots. Its first line gives the allowance that was used, with two decimals, or three
+    if the third isn't 0.
+11. No value that I give is silently replaced by another.
+12. An exit code of 0, 1, 3 or 4 means that the whole report was written, unless my reader stopped early by
+    closing its pipe. A terminal that hangs up or a connection that's reset counts as a failing disk. A
+    failed check or calibration gives 1 even if it's outside the zone.
 
 ## Other rules
 
@@ -29,18 +41,11 @@ None.
   can't calibrate, it stops, and the other rows aren't scanned.
 - Two echo intervals agree within 3 ns, which is about 0.01 mm of aluminium. A check is good if both
   steps read within 0.02 mm.
-- Contact is judged only by the echoes. So very deep pitting is unmeasured too, and a probe that's only
-  56 to 78% wet, depending on the paint, can still give a true thickness. Rarely, so can one that's 54% wet,
-  or anywhere from 51 to 55%.
 - Where sound takes as long in the paint as in deeply pitted metal, the paint's ring falls on the next
   echo. Such a spot still gets a thickness. The worst error seen there is 0.038 mm, against 0.026 mm
   with no paint.
 - Metal under about 0.5 mm is too thin to time, and is marked doubtful. It's unmeasured if its echoes
   are too faint to hear, or look like poor contact, as they do under about 0.02 to 0.04 mm of paint.
-- With no gain, on the digitizer's scale of 127, contact is poor if the surface's echo is under 45, if
-  the face's is inverted and at least 80% of that, or if the first back echo is fainter than 8. Where
-  the echoes are too close to time, it's also poor if the face's is inverted and over 15. Where they
-  aren't, it's also poor if the first back echo is upright.
 - In the deepest pitting, the paint's ring can rarely pass for the first back echo. The spot is then
   doubtful, as too close to time, however thick it is.
 - A shade goes by the reading before it's rounded. So 1.516 mm of a 1.60 mm skin prints as 1.52, but is
@@ -54,20 +59,13 @@ None.
 - The same options always give the same output. A panel of another size is a different panel.
 - A fault strikes at the start of its row and lasts. A knock speeds the clock by 3%, and drift by
   0.08% a row for 50 rows. Both make metal read too thick.
-- Only a closed pipe counts as a reader that stops early. A terminal that hangs up or a connection that's
-  reset looks like a failing disk, and gives 101.
 
 ### The repair limit
 - `--limit` has up to three decimals, and is above 0 and below the nominal. `--zone` needs it, includes
-  its ends, and can't be reversed or off the panel. The whole panel is still scanned and drawn.
-- `--allow` needs `--limit`, has up to three decimals, and is above 0 and at most 0.5. It's 0.05 by default.
+  its ends, and can't be reversed or off the panel.
 - Every spot in a suspect or unscanned row is unchecked, even an unmeasured one. In the other rows, a
   reading before rounding is thin if it's more than the allowance under the limit, clear if it's at least
   the allowance over it, and otherwise borderline. Doubtful and unmeasured spots are as on the map.
-- An allowance under 0.05 mm is used unless it would make a spot in the zone thin or clear that's borderline
-  at 0.05 mm. Then 0.05 mm is used, and the report's second line says so and counts those spots. So a
-  small allowance never decides such a spot, and rules 7 and 8 have no exception.
-- The report's first line gives the allowance that was used, with two decimals, or three if the third isn't 0.
 - Thin, borderline, doubtful and unmeasured spots that touch by a side or a corner, within the zone, form
   an area. It's REPAIR if it has a thin spot, and otherwise RECHECK.
 - REPAIR areas come first, by their thinnest reading before rounding. A tie, within an area or between
@@ -79,7 +77,5 @@ None.
   it "may be thinner" if it has a doubtful or unmeasured spot.
 - Each unbroken run of the zone's unchecked rows gets one RESCAN line, top first.
 - The verdict is REPAIR if any spot in the zone is thin, PASS if all are clear, and otherwise RECHECK.
-- Once the report is written, the exit code is 1 if any check or calibration failed, even outside the zone.
-  Otherwise it's 0 for PASS, 3 for REPAIR and 4 for RECHECK.
 - With a limit, each `--explain` ends with the spot's kind and any area, or "outside the zone". `--truth`
   ends with the counts by kind of the zone's spots whose real metal is under the limit, or "none".
