@@ -22,6 +22,17 @@ test "each whole report, and its exit code, is as in test/golden" with scenarios
       0,
       "--columns 6 --rows 4 --numbers --truth --numbers --truth --explain 2 2 --explain 5 4 --explain 2 2",
     ),
+    (
+      "drift-numbers",
+      1,
+      "--fault drift --fault-row 1 --columns 10 --rows 12 --nominal 2.5 --paint 0.2 --numbers --truth",
+    ),
+    ("doubtful-explained", 0, "--panel 5 --explain 13 8 --explain 14 8"),
+    (
+      "one-spot",
+      1,
+      "--columns 1 --rows 1 --nominal 5 --paint 0 --fault knock --truth --explain 1 1",
+    ),
 
     // Limits
     ("pass", 0, "--limit 1.44 --zone 16 1 28 16 --truth --explain 3 2 --explain 20 8"),
@@ -56,6 +67,14 @@ test "each whole report, and its exit code, is as in test/golden" with scenarios
       1,
       "--panel 5 --rows 12 --fault knock --fault-row 11 --limit 1.44 --allow 0.05 --zone 20 1 32 12",
     ),
+    (
+      "allow-drift",
+      1,
+      "--columns 16 --rows 14 --fault drift --fault-row 1 --check-every 1 --limit 1.44 --allow 0.025 --explain 8 6",
+    ),
+
+    // No survey
+    ("help", 0, "--help"),
   )
   with_tool(() => {
     expect run_command(arguments) == CommandResult { exit_code, stdout: golden_text(name) }
@@ -334,6 +353,7 @@ test "a wrong option is refused by name, with the reason and no report" with sce
     ("--zone 1 1 2 2", "--zone needs --limit"),
     ("--limit 1 --zone 3 1 2 2", "--zone is reversed"),
     ("--limit 1 --zone 1 3 2 2", "--zone is reversed"),
+    ("--limit 1.44 --zone 15 7 6 1", "--zone is reversed"),
     ("--limit 1 --zone 0 1 2 2", "--zone must be 1 to 1000"),
     ("--limit 1 --zone 1 1 33 16", "--zone is off the panel"),
     ("--limit 1 --zone 1 1 32 17", "--zone is off the panel"),
