@@ -1,5 +1,5 @@
 #!/bin/bash
-# Runs the built program, $PROGRAM, with output that can't all be written.
+# Runs the built program, $PROGRAM, with output that can be written and output that can't.
 set -eu
 
 lost="The program couldn't write its standard output."
@@ -15,6 +15,10 @@ ends_with() {
     exit 1
   fi
 }
+
+# A report that's saved whole keeps its own exit code.
+ends_with 1 "" --fault knock > report
+grep -q 'FAILED: rows 5-8 are suspect$' report
 
 # A full disk, after a PASS, a REPAIR, a RECHECK and a failed check.
 ends_with 101 "$lost" --limit 1.44 --zone 16 1 28 16 > /dev/full
