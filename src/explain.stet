@@ -44,9 +44,9 @@ pub fn spot(found: Survey, at: Spot) -> Text {
   title = "Column {at.column}, row {at.row}"
   evidence = found.evidence.get(at) else return "{title}: not scanned\n"
 
-  row = found.book.rows[at.row - 1]
-  reading = row.readings[at.column - 1]
-  flag = if found.book.is_suspect(row) { " (suspect row)" } else { "" }
+  // A spot with evidence was scanned, so its row can only be unchecked by being suspect.
+  reading = found.book.reading_at(at)
+  flag = if found.book.is_unchecked(at.row) { " (suspect row)" } else { "" }
   var text = "{title}: {verdict(reading)}{flag}\n"
   if evidence.sounding is :train(train) {
     text.add(workings(train))

@@ -1,6 +1,6 @@
 // Words a judgement against a repair limit.
 import ./judgement { Area, Judgement, ThinSpot }
-import ./limit { Kind, Limit, Zone, gauge_error, is_unchecked }
+import ./limit { Kind, Limit, Zone, gauge_error }
 import ./logbook { Logbook }
 import ./probe { Position, Spot }
 import ./report { entry }
@@ -82,6 +82,6 @@ fn may_be_larger(bounds: Zone, zone: Zone, book: Logbook) -> Bool {
     or bounds.right == zone.right
     or bounds.top == zone.top
     or bounds.bottom == zone.bottom
-    or is_unchecked(book, bounds.top - 1)
-    or is_unchecked(book, bounds.bottom + 1)
+    or book.is_unchecked(bounds.top - 1)
+    or book.is_unchecked(bounds.bottom + 1)
 }

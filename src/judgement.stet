@@ -1,6 +1,6 @@
 // Judges a survey against a repair limit: what to repair, recheck or rescan, and the verdict.
 import ./groups { is_no_later, is_whole }
-import ./limit { Kind, Limit, Zone, checked_reading, is_unchecked, reading_at }
+import ./limit { Kind, Limit, Zone }
 import ./logbook { Logbook }
 import ./probe { Position, Spot }
 import ./units { Microns }
@@ -47,9 +47,9 @@ spec fn is_thinnest(thinnest: ThinSpot?, spots: [Spot], book: Logbook, limit: Li
   some(thin) = thinnest else return spots.all(spot => limit.kind_of(book, spot) is not :thin)
   spots.has(thin.spot)
     and limit.kind_of(book, thin.spot) is :thin
-    and checked_reading(book, thin.spot) == :thickness(thin.metal)
+    and book.checked_reading(thin.spot) == :thickness(thin.metal)
     and every spot in spots {
-      if checked_reading(book, spot) is some(:thickness(metal)) { thin.leads(metal, spot) }
+      if book.checked_reading(spot) is some(:thickness(metal)) { thin.leads(metal, spot) }
     }
 }
 
@@ -99,7 +99,7 @@ pub fn judge(book: Logbook, limit: Limit) -> Judgement {
   claim are_apart(result.rescans)
   claim every row: Position {
     (times_in_rescans(result.rescans, row) > 0)
-      == (limit.zone.top <= row <= limit.zone.bottom and is_unchecked(book, row))
+      == (limit.zone.top <= row <= limit.zone.bottom and book.is_unchecked(row))
   }
 
   claim (result.verdict is :repair)
@@ -131,7 +131,7 @@ pub fn judge(book: Logbook, limit: Limit) -> Judgement {
 // True if the spot's reading is within 0.05 mm of its real metal, or else isn't a trusted
 // thickness. That the gauge's readings are like this is only tested.
 spec fn reads_true(book: Logbook, spot: Spot, real: Microns) -> Bool {
-  if checked_reading(book, spot) is some(:thickness(metal)) {
+  if book.checked_reading(spot) is some(:thickness(metal)) {
     -50 <= metal - real <= 50
   } else {
     true
@@ -161,7 +161,7 @@ pub proof fn only_metal_under_the_limit_is_for_repair(book: Logbook, limit: Limi
       and every area in judged.areas {
         if area.thinnest is some(thin) {
           limit.zone.has(thin.spot)
-            and checked_reading(book, thin.spot) == :thickness(thin.metal)
+            and book.checked_reading(thin.spot) == :thickness(thin.metal)
             and if reads_true(book, thin.spot, real) { real < limit.least }
         }
       }
@@ -224,7 +224,7 @@ fn thinnest_of(spots: [Spot], book: Logbook, limit: Limit) -> ThinSpot? {
 
   var thinnest: ThinSpot? = none
   for spot in spots {
-    if limit.kind_at(book, spot) is :thin and reading_at(book, spot) is :thickness(metal) {
+    if limit.kind_at(book, spot) is :thin and book.reading_at(spot) is :thickness(metal) {
       thin = ThinSpot { metal, spot }
       if thinnest is some(least) and not thin.comes_before(least) { continue }
       thinnest = thin
@@ -250,7 +250,7 @@ fn rank(area: Area) -> (Bool, Microns, Position, Position) {
 fn rescans_in(book: Logbook, zone: Zone) -> List<Rescan> {
   claim every row: Position {
     times_in_rescans(result, row)
-      == if zone.top <= row <= zone.bottom and is_unchecked(book, row) { 1 } else { 0 }
+      == if zone.top <= row <= zone.bottom and book.is_unchecked(row) { 1 } else { 0 }
   }
 
   claim are_apart(result)
@@ -259,12 +259,12 @@ fn rescans_in(book: Logbook, zone: Zone) -> List<Rescan> {
   for row in zone.top..zone.bottom + 1 {
     invariant every done: Position {
       times_in_rescans(rescans, done)
-        == if zone.top <= done < row and is_unchecked(book, done) { 1 } else { 0 }
+        == if zone.top <= done < row and book.is_unchecked(done) { 1 } else { 0 }
     }
 
     invariant are_apart(rescans)
 
-    if not is_unchecked(book, row) { continue }
+    if not book.is_unchecked(row) { continue }
 
     if edit rescans.last() is some(latest) and latest.bottom == row - 1 {
       latest.bottom = row

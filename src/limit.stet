@@ -1,7 +1,6 @@
 // Says how each spot stands against a repair limit.
 import ./logbook { Logbook }
 import ./probe { Position, Spot }
-import ./reading { Reading }
 import ./units { Microns }
 
 pub const gauge_error = 50  // A trusted reading is within this many microns of the truth.
@@ -30,23 +29,8 @@ pub table Kind | forms_area: Bool {
   clear        | false
 }
 
-// True if the row is suspect, or wasn't scanned.
-pub fn is_unchecked(book: Logbook, row: Position) -> Bool {
-  row > book.rows.size or book.is_suspect(book.rows[row - 1])
-}
-
-pub fn reading_at(book: Logbook, spot: Spot) -> Reading {
-  book.rows[spot.row - 1].readings[spot.column - 1]
-}
-
-// The book's reading for a spot, unless its row is suspect or wasn't scanned.
-pub spec fn checked_reading(book: Logbook, spot: Spot) -> Reading? {
-  row = book.rows.get(spot.row - 1) else return none
-  if book.is_suspect(row) { none } else { row.readings.get(spot.column - 1) }
-}
-
 pub spec fn Limit.kind_allowing(self, error: Int, book: Logbook, spot: Spot) -> Kind {
-  match checked_reading(book, spot) {
+  match book.checked_reading(spot) {
     none => :unchecked
     some(:thickness(metal)) if @least - metal > error => :thin
     some(:thickness(metal)) if metal - @least >= error => :clear
@@ -69,7 +53,7 @@ pub spec fn Limit.flags(self, book: Logbook, spot: Spot) -> Bool {
 // stays borderline however small the allowance is.
 pub fn Limit.kind_at(self, book: Logbook, spot: Spot) -> Kind {
   claim result == @kind_of(book, spot)
-  claim (result is :unchecked) == is_unchecked(book, spot.row)
+  claim (result is :unchecked) == book.is_unchecked(spot.row)
 
   @kind_with(max(@allowance, gauge_error), book, spot)
 }
@@ -110,9 +94,9 @@ pub fn Limit.overruled(self, book: Logbook) -> List<Kind> {
 }
 
 fn Limit.kind_with(self, margin: Allowance, book: Logbook, spot: Spot) -> Kind {
-  if is_unchecked(book, spot.row) { return :unchecked }
+  if book.is_unchecked(spot.row) { return :unchecked }
 
-  match reading_at(book, spot) {
+  match book.reading_at(spot) {
     :thickness(metal) if metal < @least - margin => :thin
     :thickness(metal) if metal >= @least + margin => :clear
     :thickness(_) => :borderline

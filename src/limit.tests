@@ -1,3 +1,4 @@
+import ./reading { Reading }
 import ./sketch
 
 const limit = Limit { least: 1440, zone: Zone { left: 1, top: 1, right: 1, bottom: 2 } }

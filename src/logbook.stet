@@ -1,6 +1,6 @@
 // Keeps the readings and the calibration checks in order, and says which readings they vouch for.
 import ./calibration { Calibration }
-import ./probe { Step }
+import ./probe { Position, Spot, Step }
 import ./reading { Reading }
 
 pub const check_tolerance = 20  // microns
@@ -63,4 +63,20 @@ pub fn Logbook.is_suspect(self, row: Row) -> Bool {
 
 fn Logbook.was_good(self, index: Int) -> Bool {
   @checks.get(index) is some(check) and check.is_good()
+}
+
+// True if the row is suspect, or wasn't scanned.
+pub fn Logbook.is_unchecked(self, row: Position) -> Bool {
+  row > @rows.size or @is_suspect(@rows[row - 1])
+}
+
+// The spot has to have been scanned.
+pub fn Logbook.reading_at(self, spot: Spot) -> Reading {
+  @rows[spot.row - 1].readings[spot.column - 1]
+}
+
+// The reading for a spot, unless its row is suspect or wasn't scanned.
+pub spec fn Logbook.checked_reading(self, spot: Spot) -> Reading? {
+  row = @rows.get(spot.row - 1) else return none
+  if @is_suspect(row) { none } else { row.readings.get(spot.column - 1) }
 }
