@@ -4,9 +4,9 @@ import ./driver { Train }
 import ./logbook { Logbook }
 import ./probe { Interval, Spot, Window, face_address, sample_ps }
 import ./reading { Reading }
-import ./report { entry }
 import ./survey { Survey }
 import ./units { mm, mm_digits }
+import ./wording { entry }
 
 // An odd number puts silence in the middle of a bar, where noise can't make it flicker.
 const bars: [Str; 7] = ["▁", "▂", "▃", "▄", "▅", "▆", "▇"]

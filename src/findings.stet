@@ -2,9 +2,9 @@
 import ./judgement { Area, Judgement, ThinSpot }
 import ./limit { Kind, Limit, Zone, gauge_error }
 import ./logbook { Logbook }
-import ./probe { Position, Spot }
-import ./report { entry }
+import ./probe { Spot }
 import ./units { Microns, exact_mm, given_mm, mm }
+import ./wording { entry, span }
 
 pub fn describe(judged: Judgement, book: Logbook, nominal: Microns) -> Text {
   zone = judged.limit.zone
@@ -45,10 +45,6 @@ pub fn standing(judged: Judgement, book: Logbook, spot: Spot) -> Text {
 
 fn extent(zone: Zone) -> Text {
   "{span("column", zone.left, zone.right)}, {span("row", zone.top, zone.bottom)}"
-}
-
-fn span(noun: Str, first: Position, last: Position) -> Text {
-  if first == last { "{noun} {first}" } else { "{noun}s {first}-{last}" }
 }
 
 pub fn counts(kinds: [Kind]) -> Text {

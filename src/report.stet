@@ -5,6 +5,7 @@ import ./probe { Spot, Step, memory_size }
 import ./reading { Reading }
 import ./survey { Survey }
 import ./units { Microns, exact_mm, mm, mm_digits }
+import ./wording { entry, span }
 
 pub fn checks(survey: Survey) -> Text {
   book = survey.book
@@ -22,13 +23,9 @@ pub fn checks(survey: Survey) -> Text {
     } else if check.is_good() {
       text.add(entry("after row {rows_read}", outcome(check)))
     } else {
-      rows = if first_row == rows_read {
-        "row {rows_read} is"
-      } else {
-        "rows {first_row}-{rows_read} are"
-      }
-
-      text.add(entry("after row {rows_read}", "{outcome(check)}: {rows} suspect"))
+      rows = span("row", first_row, rows_read)
+      verb = if first_row == rows_read { "is" } else { "are" }
+      text.add(entry("after row {rows_read}", "{outcome(check)}: {rows} {verb} suspect"))
     }
   }
 
@@ -36,8 +33,6 @@ pub fn checks(survey: Survey) -> Text {
 
   text
 }
-
-pub fn entry(label: Str, detail: Str) -> Text { "  {label.pad_end(16)}{detail}\n" }
 
 fn constants(calibration: Calibration) -> Text {
   zero_ns = F64(calibration.zero_ps()) / 1000.0

@@ -5,9 +5,9 @@ import ./logbook { Logbook }
 import ./map { Layout }
 import ./probe { Spot }
 import ./reading { Reading }
-import ./report { entry }
 import ./sim/panel { Panel }
 import ./units { Microns, exact_mm }
+import ./wording { entry }
 
 pub fn compare(panel: Panel, book: Logbook, layout: Layout) -> Text {
   var text = "The true panel, which the gauge never sees\n\n" + layout.ruler()
