@@ -1,22 +1,21 @@
 // Finds which of a zone's thin, borderline, doubtful and unmeasured spots touch one another.
 import ./limit { Limit }
 import ./logbook { Logbook }
-import ./probe { Position, Spot }
+import ./probe { Position, Spot, scanner_reach }
 
-// A set of spots in the first few rows. A Set would be too slow for a million of them.
+// A set of spots in the first few rows. A Set would be too slow for a million of them. Each row
+// has a flag for every column that the scanner can reach, so no two spots of any panel share one.
 type Marks { flags: List<Bool> }
-
-const row_size = 1000
 
 fn Marks.new(rows: Position) -> Marks {
   claim every spot: Spot { not result.holds(spot) }
 
-  Marks { flags: List.filled(rows * row_size, false) }
+  Marks { flags: List.filled(rows * scanner_reach, false) }
 }
 
 spec fn Marks.holds(self, spot: Spot) -> Bool { @flags.get(place(spot)) == true }
 
-fn place(spot: Spot) -> Size { (spot.row - 1) * row_size + spot.column - 1 }
+fn place(spot: Spot) -> Size { (spot.row - 1) * scanner_reach + spot.column - 1 }
 
 fn Marks.has(self, spot: Spot) -> Bool {
   claim result == @holds(spot)

@@ -35,8 +35,9 @@ pub data Gate { from: Address, to: Address } where from < to
 // The sample in a gate that's furthest from zero, or the earliest such.
 pub data Peak { address: Address, level: i8 }
 
-// The scanner that carries the probe has 1,000 positions on each axis. They're counted from 1.
-pub type Position = Int where 1 <= it <= 1000
+// The scanner that carries the probe has this many positions on each axis. They're counted from 1.
+pub const scanner_reach = 1000
+pub type Position = Int where 1 <= it <= scanner_reach
 pub data Spot { column: Position, row: Position }
 
 // The calibration block has two bare, smooth steps, of the same alloy as the panel.
