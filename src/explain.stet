@@ -16,11 +16,11 @@ spec fn heading(book: Logbook, at: Spot) -> [u8] {
   row = book.rows.get(at.row - 1) else return []
   reading = row.readings.get(at.column - 1) else return []
   "Column {at.column}, row {at.row}: "
-    + verdict_words(reading)
+    + reading_words(reading)
     + if book.is_suspect(row) { " (suspect row)\n" } else { "\n" }
 }
 
-spec fn verdict_words(reading: Reading) -> [u8] {
+spec fn reading_words(reading: Reading) -> [u8] {
   match reading {
     :thickness(metal) => mm_digits(metal) + " mm"
     :doubtful(doubt) => "doubtful, as {doubt.meaning}"
@@ -47,7 +47,7 @@ pub fn spot(found: Survey, at: Spot) -> Text {
   // A spot with evidence was scanned, so its row can only be unchecked by being suspect.
   reading = found.book.reading_at(at)
   flag = if found.book.is_unchecked(at.row) { " (suspect row)" } else { "" }
-  var text = "{title}: {verdict(reading)}{flag}\n"
+  var text = "{title}: {reading_text(reading)}{flag}\n"
   if evidence.sounding is :train(train) {
     text.add(workings(train))
     if reading is :thickness(_) { text.add(single_echo(train, evidence.calibration)) }
@@ -56,8 +56,8 @@ pub fn spot(found: Survey, at: Spot) -> Text {
   text
 }
 
-fn verdict(reading: Reading) -> Text {
-  claim result.bytes == verdict_words(reading)
+fn reading_text(reading: Reading) -> Text {
+  claim result.bytes == reading_words(reading)
 
   match reading {
     :thickness(metal) => "{mm(metal)} mm"

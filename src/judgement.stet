@@ -130,7 +130,7 @@ pub fn judge(book: Logbook, limit: Limit) -> Judgement {
 
 // True if the spot's reading is within 0.05 mm of its real metal, or else isn't a trusted
 // thickness. That the gauge's readings are like this is only tested.
-spec fn reads_true(book: Logbook, spot: Spot, real: Microns) -> Bool {
+spec fn is_within_gauge_error(book: Logbook, spot: Spot, real: Microns) -> Bool {
   if book.checked_reading(spot) is some(:thickness(metal)) {
     -50 <= metal - real <= 50
   } else {
@@ -145,7 +145,7 @@ pub proof fn metal_under_the_limit_never_passes(
   real: Microns,
 ) {
   require every row in book.rows { row.readings.size >= limit.zone.right }
-  require limit.zone.has(spot), real < limit.least, reads_true(book, spot, real)
+  require limit.zone.has(spot), real < limit.least, is_within_gauge_error(book, spot, real)
 
   // It's listed too, even if some other spot settled the verdict.
   claim if judge(book, limit) returns judged {
@@ -162,7 +162,7 @@ pub proof fn only_metal_under_the_limit_is_for_repair(book: Logbook, limit: Limi
         if area.thinnest is some(thin) {
           limit.zone.has(thin.spot)
             and book.checked_reading(thin.spot) == :thickness(thin.metal)
-            and if reads_true(book, thin.spot, real) { real < limit.least }
+            and if is_within_gauge_error(book, thin.spot, real) { real < limit.least }
         }
       }
   }

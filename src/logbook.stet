@@ -12,10 +12,10 @@ pub fn Check.is_good(self) -> Bool {
   // A step that gave no thickness is never a pass.
   claim result == (@thin is :thickness(980..=1020) and @thick is :thickness(4980..=5020))
 
-  reads_true(@thin, :thin) and reads_true(@thick, :thick)
+  is_within_check_tolerance(@thin, :thin) and is_within_check_tolerance(@thick, :thick)
 }
 
-fn reads_true(reading: Reading, step: Step) -> Bool {
+fn is_within_check_tolerance(reading: Reading, step: Step) -> Bool {
   reading is :thickness(metal) and (metal - step.thickness).abs() <= check_tolerance
 }
 

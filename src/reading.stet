@@ -13,7 +13,7 @@ pub table Doubt | meaning: Str {
 // A spot is unmeasured if the probe had poor contact, and doubtful if its echoes give no thickness.
 pub type Reading = thickness(Microns) | doubtful(Doubt) | unmeasured
 
-pub fn judge(sounding: Sounding, calibration: Calibration) -> Reading {
+pub fn interpret(sounding: Sounding, calibration: Calibration) -> Reading {
   claim (result is :thickness(_)) == (sounding is :train(train) and two_agree(train.intervals))
   claim (result is :unmeasured) == (sounding is :poor_contact)
   claim if result is :thickness(metal) and sounding is :train(train) {

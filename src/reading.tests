@@ -14,7 +14,7 @@ type Roughness = Int where 0 <= it <= 100
 
 fn read_site(site: Site, seed: u32 = 1) -> Reading {
   with Probe = Bench.new(Panel.uniform(1, 1, site), seed) {
-    judge(driver.sound(:panel(Spot { column: 1, row: 1 })), exact)
+    interpret(driver.sound(:panel(Spot { column: 1, row: 1 })), exact)
   }
 }
 
@@ -166,7 +166,7 @@ test "one false echo never gives a wrong thickness" {
         }
       }
 
-      reading = judge(sounding, exact)
+      reading = interpret(sounding, exact)
       expect is_honest(reading, site)
       if shift == 0 { expect reading is :thickness(_) }
     }

@@ -56,25 +56,26 @@ data Tally {
   thinnest: (Microns, Spot)? = none,
 }
 
-spec type Kind = trusted | doubtful | unmeasured | suspect
+// What the summary counts a spot as. It has nothing to do with a repair limit.
+spec type Category = trusted | doubtful | unmeasured | suspect
 
-spec fn kind_of(reading: Reading, is_suspect: Bool) -> Kind {
+spec fn category_of(reading: Reading, is_suspect: Bool) -> Category {
   if reading is :unmeasured { return :unmeasured }
   if is_suspect { :suspect } else if reading is :thickness(_) { :trusted } else { :doubtful }
 }
 
-spec fn count_in(readings: [Reading], is_suspect: Bool, kind: Kind) -> Int {
-  readings.count(reading => kind_of(reading, is_suspect) == kind)
+spec fn count_in(readings: [Reading], is_suspect: Bool, category: Category) -> Int {
+  readings.count(reading => category_of(reading, is_suspect) == category)
 }
 
-// The spots of one kind in the book's first `rows` rows.
-spec fn spots_of(book: Logbook, rows: Int, kind: Kind) -> Int {
+// The spots of one category in the book's first `rows` rows.
+spec fn spots_of(book: Logbook, rows: Int, category: Category) -> Int {
   row = book.rows.get(rows - 1) else return 0
-  spots_of(book, rows - 1, kind) + count_in(row.readings, book.is_suspect(row), kind)
+  spots_of(book, rows - 1, category) + count_in(row.readings, book.is_suspect(row), category)
 }
 
-spec fn Tally.count(self, kind: Kind) -> Int {
-  match kind {
+spec fn Tally.count(self, category: Category) -> Int {
+  match category {
     :trusted => @trusted
     :doubtful => @doubtful
     :unmeasured => @unmeasured
@@ -98,7 +99,9 @@ spec fn Tally.covers(self, readings: [Reading]) -> Bool {
 }
 
 fn tally(book: Logbook) -> Tally {
-  claim every kind: Kind { result.count(kind) == spots_of(book, book.rows.size, kind) }
+  claim every category: Category {
+    result.count(category) == spots_of(book, book.rows.size, category)
+  }
 
   // The thinnest reading is a trusted one, and no trusted one is thinner.
   claim if result.thinnest is some((metal, spot)) { is_trusted(book, metal, spot) }
@@ -108,9 +111,9 @@ fn tally(book: Logbook) -> Tally {
   for down, row in book.rows {
     is_suspect = book.is_suspect(row)
     for across, reading in row.readings {
-      invariant every kind: Kind {
-        counts.count(kind)
-          == spots_of(book, down, kind) + count_in(row.readings[..across], is_suspect, kind)
+      invariant every category: Category {
+        counts.count(category)
+          == spots_of(book, down, category) + count_in(row.readings[..across], is_suspect, category)
       }
 
       invariant every done in book.rows[..down] {

@@ -4,7 +4,7 @@ import ./calibration { Calibration }
 import ./driver { Sounding, sound }
 import ./logbook { Check, Logbook, Row }
 import ./probe { Interval, Position, Probe, Spot, Step }
-import ./reading { Reading, judge }
+import ./reading { Reading, interpret }
 
 // The echoes from the `watched` spots are kept, so that their readings can be explained.
 pub data Route {
@@ -48,18 +48,18 @@ spec fn is_ready(book: Logbook, calibration: Calibration) -> Bool {
   book.checks.last() is some(check) and check.is_good() and check.calibration == calibration
 }
 
-// True if the book's reading for the spot is the verdict on this sounding, by the calibration of
-// the check before its row.
-spec fn has_verdict(book: Logbook, spot: Spot, sounding: Sounding) -> Bool {
+// True if the book's reading for the spot comes from this sounding, by the calibration of the check
+// before its row.
+spec fn has_reading(book: Logbook, spot: Spot, sounding: Sounding) -> Bool {
   book.rows.get(spot.row - 1) is some(row)
     and book.checks.get(row.checks_before - 1) is some(check)
     and row.readings.get(spot.column - 1) is some(reading)
-    and reading == judge(sounding, check.calibration)
+    and reading == interpret(sounding, check.calibration)
 }
 
-spec fn has_each_verdict(book: Logbook) -> Bool {
+spec fn has_each_reading(book: Logbook) -> Bool {
   every sound(target) returned sounding {
-    if target is :panel(spot) { has_verdict(book, spot, sounding) }
+    if target is :panel(spot) { has_reading(book, spot, sounding) }
   }
 }
 
@@ -88,7 +88,7 @@ spec fn most_soundings(book: Logbook, route: Route) -> Int {
 
 pub fn run(route: Route) -> Survey uses Probe {
   // Each reading comes from its own spot's echoes.
-  claim has_each_verdict(result.book)
+  claim has_each_reading(result.book)
   claim was_all_sounded(1, result.book.rows.size, route.columns)
   claim every row in result.book.rows { row.readings.size == route.columns }
   claim has_evidence(result.evidence, route, result.book.rows.size)
@@ -130,7 +130,7 @@ fn scan(route: Route, edit book: Logbook, edit evidence: Map<Spot, Evidence>) {
   proved require book.rows.is_empty() and book.checks.is_empty() and evidence.is_empty()
 
   // These carry `run`'s claims, and hold whether or not the survey stops early.
-  claim has_each_verdict(book)
+  claim has_each_reading(book)
   claim was_all_sounded(1, book.rows.size, route.columns)
   claim every line in book.rows { line.readings.size == route.columns }
   claim has_evidence(evidence, route, book.rows.size)
@@ -152,7 +152,7 @@ fn scan(route: Route, edit book: Logbook, edit evidence: Map<Spot, Evidence>) {
       earlier.checks_before == book.checks.size or is_between_checks(book, earlier)
     }
 
-    invariant has_each_verdict(book)
+    invariant has_each_reading(book)
     invariant was_all_sounded(1, book.rows.size, route.columns)
     invariant every line in book.rows { line.readings.size == route.columns }
     invariant sound.calls.size <= most_soundings(book, route) and book.checks.size < 2 * row
@@ -171,13 +171,13 @@ fn scan(route: Route, edit book: Logbook, edit evidence: Map<Spot, Evidence>) {
   }
 }
 
-// True if every sounding was of a spot in this row, and the verdict on it is in that spot's place.
-spec fn are_verdicts(readings: [Reading], row: Position, calibration: Calibration) -> Bool {
+// True if every sounding was of a spot in this row, and its reading is in that spot's place.
+spec fn are_own_readings(readings: [Reading], row: Position, calibration: Calibration) -> Bool {
   every sound(target) returned sounding {
     target is :panel(spot)
       and spot.row == row
       and readings.get(spot.column - 1) is some(reading)
-      and reading == judge(sounding, calibration)
+      and reading == interpret(sounding, calibration)
   }
 }
 
@@ -206,13 +206,13 @@ fn read_row(
 ) -> List<Reading> {
   claim result.size == route.columns and sound.calls.size == route.columns
   claim was_all_sounded(row, row, route.columns)
-  claim are_verdicts(result, row, calibration)
+  claim are_own_readings(result, row, calibration)
   claim adds_evidence(old evidence, evidence, route, row, route.columns)
 
   var readings = List<Reading>()
   readings.reserve(route.columns)
   for index in 0..route.columns {
-    invariant readings.size == index and are_verdicts(readings, row, calibration)
+    invariant readings.size == index and are_own_readings(readings, row, calibration)
     invariant sound.calls.size == index  // one sounding for each spot so far
     invariant was_all_sounded(row, row, index)  // and none passed over
     invariant adds_evidence(old evidence, evidence, route, row, index)  // kept if it's watched
@@ -220,7 +220,7 @@ fn read_row(
     spot = Spot { column: index + 1, row }
     sounding = sound(:panel(spot))
     if route.watched.has(spot) { evidence[spot] = Evidence { sounding, calibration } }
-    readings.push(judge(sounding, calibration))
+    readings.push(interpret(sounding, calibration))
   }
 
   readings
@@ -294,14 +294,14 @@ fn check(calibration: Calibration, edit book: Logbook) -> Bool {
 fn read_steps(calibration: Calibration) -> Check {
   claim result.calibration == calibration
   claim any sound(target) returned sounding {
-    target is :block(:thin) and result.thin == judge(sounding, calibration)
+    target is :block(:thin) and result.thin == interpret(sounding, calibration)
   }
 
   claim any sound(target) returned sounding {
-    target is :block(:thick) and result.thick == judge(sounding, calibration)
+    target is :block(:thick) and result.thick == interpret(sounding, calibration)
   }
 
-  thin = judge(sound(:block(:thin)), calibration)
-  thick = judge(sound(:block(:thick)), calibration)
+  thin = interpret(sound(:block(:thin)), calibration)
+  thick = interpret(sound(:block(:thick)), calibration)
   Check { calibration, thin, thick }
 }

@@ -140,28 +140,28 @@ fn clumsy_survey(rows: Position, rows_per_check: Position, slips: [Int]) -> Surv
   }
 }
 
-fn Survey.verdicts(self) -> List<Bool> { @book.checks.map(check => check.is_good()) }
+fn Survey.checks_passed(self) -> List<Bool> { @book.checks.map(check => check.is_good()) }
 
 test "no row is read if the first calibration fails its own check" {
   found = clumsy_survey(4, 2, [each(2, 3)])
-  expect found.stop == :unsteady and found.verdicts() == [false]
+  expect found.stop == :unsteady and found.checks_passed() == [false]
   expect found.book.rows.is_empty()
 }
 
 test "the survey stops if a recalibration fails its own check" {
   found = clumsy_survey(4, 2, [4, each(8, 9)])
-  expect found.stop == :unsteady and found.verdicts() == [true, false, false]
+  expect found.stop == :unsteady and found.checks_passed() == [true, false, false]
   expect found.book.rows.size == 2 and found.suspect_rows() == [1, 2]
 }
 
 test "no row is read if the same step was timed twice" {
   found = clumsy_survey(4, 2, [each(0, 1)])
-  expect found.stop == :implausible and found.verdicts().is_empty()
+  expect found.stop == :implausible and found.checks_passed().is_empty()
   expect found.book.rows.is_empty()
 }
 
 data Outcome {
-  verdicts: List<Bool> = [],
+  checks_passed: List<Bool> = [],
   rows_read: Size = 0,
   suspect: List<Int> = [],
   stop: Stop?,
@@ -171,11 +171,11 @@ data Outcome {
 fn outcome_by_hand(rows: Position, rows_per_check: Position, slips: [Int]) -> Outcome {
   var outcome = Outcome { stop: none }, pair = 0
   while outcome.rows_read < rows {
-    if outcome.verdicts.last() != true {
+    if outcome.checks_passed.last() != true {
       if slips.any(visit => visit / 2 == pair) { return Outcome { ..outcome, stop: :implausible } }
 
       is_steady = not slips.any(visit => visit / 2 == pair + 1)
-      outcome.verdicts.push(is_steady)
+      outcome.checks_passed.push(is_steady)
       if not is_steady { return Outcome { ..outcome, stop: :unsteady } }
       pair += 2
     }
@@ -187,7 +187,7 @@ fn outcome_by_hand(rows: Position, rows_per_check: Position, slips: [Int]) -> Ou
       if not is_good { outcome.suspect.push(row) }
     }
 
-    outcome.verdicts.push(is_good)
+    outcome.checks_passed.push(is_good)
     pair += 1
   }
 
@@ -200,7 +200,7 @@ test "with any two slips, the survey checks, marks and stops as it would by hand
       for first in 0..=second {
         found = clumsy_survey(rows, rows_per_check, [first, second])
         expect outcome_by_hand(rows, rows_per_check, [first, second]) == Outcome {
-          verdicts: found.verdicts(),
+          checks_passed: found.checks_passed(),
           rows_read: found.book.rows.size,
           suspect: found.suspect_rows(),
           stop: found.stop,
