@@ -1,5 +1,5 @@
 // Words a judgement against a repair limit.
-import ./judgement { Area, Judgement, ThinSpot }
+import ./judgement { Caveat, Judgement, ThinSpot }
 import ./limit { Kind, Limit, Zone, gauge_error }
 import ./logbook { Logbook }
 import ./probe { Spot }
@@ -7,13 +7,12 @@ import ./units { Microns, exact_mm, given_mm, mm }
 import ./wording { entry, span }
 
 pub fn describe(judged: Judgement, book: Logbook, nominal: Microns) -> Text {
-  zone = judged.limit.zone
   var text = heading(judged.limit, book)
   for index, area in judged.areas {
-    action = if area.thinnest is none { "RECHECK" } else { "REPAIR" }
+    action = area.action.verdict().word
     text.add("  {index + 1}. {action} {extent(area.bounds)}: {counts(area.kinds)}\n")
-    if area.thinnest is some(thin) {
-      text.add("     {worst(thin, nominal)}{caveat(area, zone, book)}\n")
+    if area.action is :repair(repair) {
+      text.add("     {worst(repair.thinnest, nominal)}{ending(repair.caveat)}\n")
     }
   }
 
@@ -62,22 +61,8 @@ fn worst(thin: ThinSpot, nominal: Microns) -> Text {
   "thinnest {mm(thin.metal)} mm, {lost}% lost, at column {thin.spot.column}, row {thin.spot.row}"
 }
 
-fn caveat(area: Area, zone: Zone, book: Logbook) -> Str {
-  if may_be_larger(area.bounds, zone, book) {
-    "; may be larger and thinner"
-  } else if area.kinds.any(kind => kind is :doubtful | :unmeasured) {
-    "; may be thinner"
-  } else {
-    ""
-  }
-}
-
-// An area can't cross an unchecked row, so it can only touch one just above or below its bounds.
-fn may_be_larger(bounds: Zone, zone: Zone, book: Logbook) -> Bool {
-  bounds.left == zone.left
-    or bounds.right == zone.right
-    or bounds.top == zone.top
-    or bounds.bottom == zone.bottom
-    or book.is_unchecked(bounds.top - 1)
-    or book.is_unchecked(bounds.bottom + 1)
+table ending(caveat: Caveat?) -> Str {
+  some(:may_be_larger)  => "; may be larger and thinner"
+  some(:may_be_thinner) => "; may be thinner"
+  none                  => ""
 }

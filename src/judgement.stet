@@ -13,8 +13,25 @@ pub table Verdict | word: Str | exit_code: u8 {
 
 pub data ThinSpot { metal: Microns, spot: Spot }
 
-// `kinds` has the kind of each of `spots`. An area is for repair if it has a `thinnest`.
-pub data Area { spots: List<Spot>, kinds: List<Kind>, bounds: Zone, thinnest: ThinSpot? }
+// Why the damage may be worse than an area shows.
+pub type Caveat =
+  | may_be_larger   // It could go on outside the zone, or in an unchecked row.
+  | may_be_thinner  // Some of its spots have no thickness.
+
+pub data Repair { thinnest: ThinSpot, caveat: Caveat? }
+
+// What has to be done about an area.
+pub type Action = repair(Repair) | recheck
+
+pub fn Action.verdict(self) -> Verdict {
+  match self {
+    :repair(_) => :repair
+    :recheck => :recheck
+  }
+}
+
+// `kinds` has the kind of each of `spots`.
+pub data Area { spots: List<Spot>, kinds: List<Kind>, bounds: Zone, action: Action }
 
 // An unbroken run of unchecked rows.
 pub data Rescan { top: Position, bottom: Position }
@@ -53,15 +70,19 @@ spec fn is_thinnest(thinnest: ThinSpot?, spots: [Spot], book: Logbook, limit: Li
     }
 }
 
+spec fn Area.thinnest(self) -> ThinSpot? {
+  if @action is :repair(repair) { repair.thinnest } else { none }
+}
+
 spec fn Area.is_right(self, book: Logbook, limit: Limit) -> Bool {
   is_whole(@spots, book, limit)
     and @kinds == @spots.map(spot => limit.kind_of(book, spot))
     and is_outline(@bounds, @spots)
-    and is_thinnest(@thinnest, @spots, book, limit)
+    and is_thinnest(@thinnest(), @spots, book, limit)
 }
 
 spec fn Area.may_precede(self, later: Area) -> Bool {
-  match (@thinnest, later.thinnest) {
+  match (@thinnest(), later.thinnest()) {
     (some(thin), some(other)) => thin.leads(other.metal, other.spot)
     (some(_), none) => true
     (none, some(_)) => false
@@ -117,7 +138,7 @@ pub fn judge(book: Logbook, limit: Limit) -> Judgement {
       and limit.kind_of(book, Spot { column: limit.zone.left, row: rescan.top }) is :unchecked
   }
 
-  verdict: Verdict = if areas.any(area => area.thinnest is not none) {
+  verdict: Verdict = if areas.any(area => area.action is :repair(_)) {
     :repair
   } else if areas.is_empty() and rescans.is_empty() {
     :pass
@@ -157,9 +178,9 @@ pub proof fn metal_under_the_limit_never_passes(
 pub proof fn only_metal_under_the_limit_is_for_repair(book: Logbook, limit: Limit, real: Microns) {
   require every row in book.rows { row.readings.size >= limit.zone.right }
   claim if judge(book, limit) returns judged {
-    (judged.verdict is :repair) == judged.areas.any(area => area.thinnest is not none)
+    (judged.verdict is :repair) == judged.areas.any(area => area.action is :repair(_))
       and every area in judged.areas {
-        if area.thinnest is some(thin) {
+        if area.thinnest() is some(thin) {
           limit.zone.has(thin.spot)
             and book.checked_reading(thin.spot) == :thickness(thin.metal)
             and if is_within_gauge_error(book, thin.spot, real) { real < limit.least }
@@ -196,12 +217,15 @@ fn area_of(spots: [Spot], book: Logbook, limit: Limit) -> Area {
   claim result.spots == spots
   claim if is_whole(spots, book, limit) { result.is_right(book, limit) }
 
-  Area {
-    spots: copy spots,
-    kinds: spots.map(spot => limit.kind_at(book, spot)),
-    bounds: bounds_of(spots),
-    thinnest: thinnest_of(spots, book, limit),
+  kinds = spots.map(spot => limit.kind_at(book, spot))
+  bounds = bounds_of(spots)
+  action: Action = match thinnest_of(spots, book, limit) {
+    some(thinnest) =>
+      :repair(Repair { thinnest, caveat: caveat_for(kinds, bounds, book, limit.zone) })
+    none => :recheck
   }
+
+  Area { spots: copy spots, kinds, bounds, action }
 }
 
 fn bounds_of(spots: [Spot]) -> Zone {
@@ -239,11 +263,32 @@ fn ThinSpot.comes_before(self, other: ThinSpot) -> Bool {
   (@metal, @spot.row, @spot.column) < (other.metal, other.spot.row, other.spot.column)
 }
 
+fn caveat_for(kinds: [Kind], bounds: Zone, book: Logbook, zone: Zone) -> Caveat? {
+  if may_reach_further(bounds, book, zone) {
+    :may_be_larger
+  } else if kinds.any(kind => kind is :doubtful | :unmeasured) {
+    :may_be_thinner
+  } else {
+    none
+  }
+}
+
+// An area can't cross an unchecked row, so it can only touch one just above or below its bounds.
+fn may_reach_further(bounds: Zone, book: Logbook, zone: Zone) -> Bool {
+  bounds.left == zone.left
+    or bounds.right == zone.right
+    or bounds.top == zone.top
+    or bounds.bottom == zone.bottom
+    or book.is_unchecked(bounds.top - 1)
+    or book.is_unchecked(bounds.bottom + 1)
+}
+
 // Areas for repair come first, by their thinnest spot. The others follow, by their first.
 fn rank(area: Area) -> (Bool, Microns, Position, Position) {
-  match area.thinnest {
-    some(thin) => (false, thin.metal, thin.spot.row, thin.spot.column)
-    none => (true, 0, area.spots[0].row, area.spots[0].column)
+  match area.action {
+    :repair(Repair { thinnest, .. }) =>
+      (false, thinnest.metal, thinnest.spot.row, thinnest.spot.column)
+    :recheck => (true, 0, area.spots[0].row, area.spots[0].column)
   }
 }
 

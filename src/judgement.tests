@@ -38,8 +38,8 @@ test "a recheck's place goes by its first spot, and not by its corner" {
 }
 
 test "a tie within an area goes to the spot scanned first, even if it's reached last" {
-  expect judged("9...5\n59999").areas[0].thinnest
-    == ThinSpot { metal: 500, spot: Spot { column: 5, row: 1 } }
+  expect judged("9...5\n59999").areas[0].action is :repair(repair)
+    and repair.thinnest == ThinSpot { metal: 500, spot: Spot { column: 5, row: 1 } }
 }
 
 test "a run of rows to rescan is cut to the zone, and joins suspect rows to unscanned ones" {
