@@ -1,13 +1,13 @@
 // Words a judgement against a repair limit.
 import ./judgement { Caveat, Judgement, ThinSpot }
-import ./limit { Kind, Limit, Zone, gauge_error }
+import ./limit { Kind, Zone, gauge_error }
 import ./logbook { Logbook }
 import ./probe { Spot }
 import ./units { Microns, exact_mm, given_mm, mm }
 import ./wording { entry, span }
 
-pub fn describe(judged: Judgement, book: Logbook, nominal: Microns) -> Text {
-  var text = heading(judged.limit, book)
+pub fn describe(judged: Judgement, nominal: Microns) -> Text {
+  var text = heading(judged)
   for index, area in judged.areas {
     action = area.action.verdict().word
     text.add("  {index + 1}. {action} {extent(area.bounds)}: {counts(area.kinds)}\n")
@@ -23,14 +23,13 @@ pub fn describe(judged: Judgement, book: Logbook, nominal: Microns) -> Text {
   text + "Verdict: {judged.verdict.word}\n"
 }
 
-fn heading(limit: Limit, book: Logbook) -> Text {
-  overruled = limit.overruled(book)
-  used = if overruled.is_empty() { limit.allowance } else { gauge_error }
+fn heading(judged: Judgement) -> Text {
+  limit = judged.limit
   line = "Limit: {exact_mm(limit.least)} mm in {extent(limit.zone)}, "
-    + "allowing {given_mm(used)} mm for error\n"
-  if overruled.is_empty() { return line }
+    + "allowing {given_mm(limit.allowance)} mm for error\n"
+  set_aside = judged.set_aside else return line
 
-  "{line}  {given_mm(limit.allowance)} mm would add {counts(overruled)}, "
+  "{line}  {given_mm(set_aside.allowance)} mm would add {counts(set_aside.would_add)}, "
     + "but isn't used: a reading can be {mm(gauge_error)} mm out\n"
 }
 

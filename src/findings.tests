@@ -1,12 +1,12 @@
 import random
 import ./judgement { judge }
+import ./limit { Limit }
 import ./probe { Spot }
 import ./reading { Reading }
 import ./sketch
 
 fn report_on(picture: Str) -> Text {
-  book = sketch.book(picture)
-  describe(judge(book, sketch.limit_on(picture)), book, 1600)
+  describe(judge(sketch.book(picture), sketch.limit_on(picture)), 1600)
 }
 
 test "the report lists the areas, and then the rows to rescan" {
@@ -38,7 +38,8 @@ test "an allowance under the gauge's error is used, unless it would decide a spo
     ),
   )
   limit = Limit { least: 1440, zone: Zone { left: 1, top: 1, right, bottom: 1 }, allowance: 25 }
-  expect heading(limit, book) == "Limit: 1.440 mm in columns 1-{right}, row 1, allowing {ending}"
+  expect heading(judge(book, limit))
+    == "Limit: 1.440 mm in columns 1-{right}, row 1, allowing {ending}"
 }
 
 fn caveat_on(picture: Str) -> Text {
@@ -253,5 +254,5 @@ test "the report agrees with outlining the areas by hand" (seed: u32) {
   }
 
   judged = judge(book, Limit { least: 1440, zone, allowance })
-  expect describe(judged, book, 1600) == report_by_hand(allowance, asked, usual)
+  expect describe(judged, 1600) == report_by_hand(allowance, asked, usual)
 }

@@ -1,6 +1,6 @@
 // Judges a survey against a repair limit: what to repair, recheck or rescan, and the verdict.
 import ./groups { is_no_later, is_whole }
-import ./limit { Kind, Limit, Zone }
+import ./limit { Kind, Limit, SetAside, Zone }
 import ./logbook { Logbook }
 import ./probe { Position, Spot }
 import ./units { Microns }
@@ -36,7 +36,14 @@ pub data Area { spots: List<Spot>, kinds: List<Kind>, bounds: Zone, action: Acti
 // An unbroken run of unchecked rows.
 pub data Rescan { top: Position, bottom: Position }
 
-pub data Judgement { limit: Limit, areas: List<Area>, rescans: List<Rescan>, verdict: Verdict }
+// `limit` has the allowance that was used.
+pub data Judgement {
+  limit: Limit,
+  set_aside: SetAside?,
+  areas: List<Area>,
+  rescans: List<Rescan>,
+  verdict: Verdict,
+}
 
 spec fn times_in_areas(areas: [Area], spot: Spot) -> Int {
   areas.sum(area => area.spots.count_of(spot))
@@ -61,9 +68,9 @@ spec fn ThinSpot.leads(self, metal: Int, spot: Spot) -> Bool {
 
 // True if this is the thinnest of the spots and is thin, or else none of them is thin.
 spec fn is_thinnest(thinnest: ThinSpot?, spots: [Spot], book: Logbook, limit: Limit) -> Bool {
-  some(thin) = thinnest else return spots.all(spot => limit.kind_of(book, spot) is not :thin)
+  some(thin) = thinnest else return spots.all(spot => limit.kind_by_rule(book, spot) is not :thin)
   spots.has(thin.spot)
-    and limit.kind_of(book, thin.spot) is :thin
+    and limit.kind_by_rule(book, thin.spot) is :thin
     and book.checked_reading(thin.spot) == :thickness(thin.metal)
     and every spot in spots {
       if book.checked_reading(spot) is some(:thickness(metal)) { thin.leads(metal, spot) }
@@ -76,7 +83,7 @@ spec fn Area.thinnest(self) -> ThinSpot? {
 
 spec fn Area.is_right(self, book: Logbook, limit: Limit) -> Bool {
   is_whole(@spots, book, limit)
-    and @kinds == @spots.map(spot => limit.kind_of(book, spot))
+    and @kinds == @spots.map(spot => limit.kind_by_rule(book, spot))
     and is_outline(@bounds, @spots)
     and is_thinnest(@thinnest(), @spots, book, limit)
 }
@@ -99,43 +106,50 @@ spec fn are_apart(rescans: [Rescan]) -> Bool {
   }
 }
 
-pub fn judge(book: Logbook, limit: Limit) -> Judgement {
-  require every row in book.rows { row.readings.size >= limit.zone.right }
-  claim result.limit == limit
+pub fn judge(book: Logbook, asked: Limit) -> Judgement {
+  require every row in book.rows { row.readings.size >= asked.zone.right }
+
+  // The limit is the one that was asked for, unless its allowance is too small for these readings.
+  claim result.limit == if asked.is_safe_for(book) { asked } else { asked.made_safe() }
+  claim (result.set_aside is none) == asked.is_safe_for(book)
+  claim result.limit.is_safe_for(book)
 
   // Each spot in the zone that isn't clear is listed exactly once, and no other is.
   claim every spot: Spot {
-    if limit.zone.has(spot) {
+    if result.limit.zone.has(spot) {
       times_in_areas(result.areas, spot) + times_in_rescans(result.rescans, spot.row)
-        == if limit.kind_of(book, spot) is :clear { 0 } else { 1 }
+        == if result.limit.kind_by_rule(book, spot) is :clear { 0 } else { 1 }
     } else {
       times_in_areas(result.areas, spot) == 0
     }
   }
 
-  claim every area in result.areas { area.is_right(book, limit) }
+  claim every area in result.areas { area.is_right(book, result.limit) }
   claim every at in 1..result.areas.size { result.areas[at - 1].may_precede(result.areas[at]) }
 
   // The rows to rescan are just the zone's unchecked ones, in unbroken runs.
   claim are_apart(result.rescans)
   claim every row: Position {
     (times_in_rescans(result.rescans, row) > 0)
-      == (limit.zone.top <= row <= limit.zone.bottom and book.is_unchecked(row))
+      == (result.limit.zone.top <= row <= result.limit.zone.bottom and book.is_unchecked(row))
   }
 
-  claim (result.verdict is :repair)
-    == any spot: Spot { limit.zone.has(spot) and limit.kind_of(book, spot) is :thin }
+  claim (result.verdict is :repair) == any spot: Spot {
+    result.limit.zone.has(spot) and result.limit.kind_by_rule(book, spot) is :thin
+  }
+
   claim (result.verdict is :pass) == every spot: Spot {
-    if limit.zone.has(spot) { limit.kind_of(book, spot) is :clear }
+    if result.limit.zone.has(spot) { result.limit.kind_by_rule(book, spot) is :clear }
   }
 
+  (limit, set_aside) = asked.settle(book)
   areas = areas_in(book, limit)
   rescans = rescans_in(book, limit.zone)
 
   // A row to rescan has a spot that isn't clear, so it rules out a pass.
   prove if rescans.first() is some(rescan) {
     times_in_rescans(rescans, rescan.top) > 0
-      and limit.kind_of(book, Spot { column: limit.zone.left, row: rescan.top }) is :unchecked
+      and limit.kind_by_rule(book, Spot { column: limit.zone.left, row: rescan.top }) is :unchecked
   }
 
   verdict: Verdict = if areas.any(area => area.action is :repair(_)) {
@@ -146,7 +160,7 @@ pub fn judge(book: Logbook, limit: Limit) -> Judgement {
     :recheck
   }
 
-  Judgement { limit, areas, rescans, verdict }
+  Judgement { limit, set_aside, areas, rescans, verdict }
 }
 
 // True if the spot's reading is within 0.05 mm of its real metal, or else isn't a trusted

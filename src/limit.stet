@@ -15,8 +15,8 @@ pub fn Zone.has(self, spot: Spot) -> Bool {
   @left <= spot.column <= @right and @top <= spot.row <= @bottom
 }
 
-// `least` is the least thickness that's allowed in the zone, and `allowance` is the error that the
-// user asks to allow for.
+// `least` is the least thickness that's allowed in the zone, and `allowance` is the error to allow
+// for. A limit that a user gives has to go through `settle` before any spot is judged by it.
 pub data Limit { least: Microns, zone: Zone, allowance: Allowance = gauge_error }
 
 // The kinds are in the order that they're counted in.
@@ -29,33 +29,77 @@ pub table Kind | forms_area: Bool {
   clear        | false
 }
 
-pub spec fn Limit.kind_allowing(self, error: Int, book: Logbook, spot: Spot) -> Kind {
+// The rule for a spot's kind, which `kind_at` is proved to follow.
+pub spec fn Limit.kind_by_rule(self, book: Logbook, spot: Spot) -> Kind {
   match book.checked_reading(spot) {
     none => :unchecked
-    some(:thickness(metal)) if @least - metal > error => :thin
-    some(:thickness(metal)) if metal - @least >= error => :clear
+    some(:thickness(metal)) if @least - metal > @allowance => :thin
+    some(:thickness(metal)) if metal - @least >= @allowance => :clear
     some(:thickness(_)) => :borderline
     some(:doubtful(_)) => :doubtful
     some(:unmeasured) => :unmeasured
   }
 }
 
-pub spec fn Limit.kind_of(self, book: Logbook, spot: Spot) -> Kind {
-  @kind_allowing(if @allowance < 50 { 50 } else { @allowance }, book, spot)
-}
-
 // True if the spot is in the zone, and is of a kind that has to be in an area.
 pub spec fn Limit.flags(self, book: Logbook, spot: Spot) -> Bool {
-  @zone.has(spot) and @kind_of(book, spot) is :thin | :borderline | :doubtful | :unmeasured
+  @zone.has(spot) and @kind_by_rule(book, spot) is :thin | :borderline | :doubtful | :unmeasured
 }
 
-// A reading within the gauge's own error of the limit could be of metal on either side of it, so it
-// stays borderline however small the allowance is.
 pub fn Limit.kind_at(self, book: Logbook, spot: Spot) -> Kind {
-  claim result == @kind_of(book, spot)
+  claim result == @kind_by_rule(book, spot)
   claim (result is :unchecked) == book.is_unchecked(spot.row)
 
-  @kind_with(max(@allowance, gauge_error), book, spot)
+  if book.is_unchecked(spot.row) { return :unchecked }
+
+  match book.reading_at(spot) {
+    :thickness(metal) if metal < @least - @allowance => :thin
+    :thickness(metal) if metal >= @least + @allowance => :clear
+    :thickness(_) => :borderline
+    :doubtful(_) => :doubtful
+    :unmeasured => :unmeasured
+  }
+}
+
+// An allowance that was asked for but isn't used. `would_add` has the kinds that it would have
+// given to the spots that stay borderline.
+pub data SetAside { allowance: Allowance, would_add: List<Kind> }
+
+// The same limit, with an allowance of at least 0.05 mm.
+pub spec fn Limit.made_safe(self) -> Limit {
+  Limit { ..self, allowance: if @allowance < 50 { 50 } else { @allowance } }
+}
+
+// True if each spot in the zone is of the kind that it would be with a safe allowance.
+pub spec fn Limit.is_safe_for(self, book: Logbook) -> Bool {
+  every spot: Spot {
+    if @zone.has(spot) {
+      @kind_by_rule(book, spot) == @made_safe().kind_by_rule(book, spot)
+    }
+  }
+}
+
+// Returns the limit to judge this book by. A reading within the gauge's own error of the limit
+// could be of metal on either side of it, so an allowance that would decide such a spot is set
+// aside.
+pub fn Limit.settle(self, book: Logbook) -> (Limit, SetAside?) {
+  claim result.0 == if @is_safe_for(book) { self } else { @made_safe() }
+  claim (result.1 is none) == @is_safe_for(book)
+
+  if @allowance >= gauge_error { return (self, none) }
+
+  safe = Limit { ..self, allowance: gauge_error }
+  var would_add = List<Kind>()
+  for row in @zone.top..@zone.bottom + 1 {
+    for column in @zone.left..@zone.right + 1 {
+      spot = Spot { column, row }
+      kind = @kind_at(book, spot)
+      if kind != safe.kind_at(book, spot) { would_add.push(kind) }
+    }
+  }
+
+  if would_add.is_empty() { return (self, none) }
+  (safe, SetAside { allowance: @allowance, would_add })
 }
 
 pub proof fn widening_makes_no_spot_clear_or_thin(
@@ -66,41 +110,6 @@ pub proof fn widening_makes_no_spot_clear_or_thin(
 ) {
   require wider >= limit.allowance
 
-  spec widened = Limit { ..limit, allowance: wider }.kind_of(book, spot)
-  claim if widened is :clear | :thin { limit.kind_of(book, spot) == widened }
-}
-
-// The kinds that the allowance alone would give to the zone's spots that stay borderline in spite
-// of it. If there are none, the allowance is used as it was asked for.
-pub fn Limit.overruled(self, book: Logbook) -> List<Kind> {
-  claim result.is_empty() == every spot: Spot {
-    if @zone.has(spot) {
-      @kind_of(book, spot) == @kind_allowing(@allowance, book, spot)
-    }
-  }
-
-  var kinds = List<Kind>()
-  if @allowance >= gauge_error { return kinds }
-
-  for row in @zone.top..@zone.bottom + 1 {
-    for column in @zone.left..@zone.right + 1 {
-      spot = Spot { column, row }
-      asked = @kind_with(@allowance, book, spot)
-      if asked != @kind_at(book, spot) { kinds.push(asked) }
-    }
-  }
-
-  kinds
-}
-
-fn Limit.kind_with(self, margin: Allowance, book: Logbook, spot: Spot) -> Kind {
-  if book.is_unchecked(spot.row) { return :unchecked }
-
-  match book.reading_at(spot) {
-    :thickness(metal) if metal < @least - margin => :thin
-    :thickness(metal) if metal >= @least + margin => :clear
-    :thickness(_) => :borderline
-    :doubtful(_) => :doubtful
-    :unmeasured => :unmeasured
-  }
+  spec widened = Limit { ..limit, allowance: wider }.made_safe().kind_by_rule(book, spot)
+  claim if widened is :clear | :thin { limit.made_safe().kind_by_rule(book, spot) == widened }
 }

@@ -21,7 +21,8 @@ test kind_of {
 fn kind_read_as(metal: Microns, allowance: Allowance) -> Kind {
   var book = Logbook.new()
   sketch.add_row(edit book, [:thickness(metal)])
-  Limit { ..limit, allowance }.kind_at(book, Spot { column: 1, row: 1 })
+  (settled, _) = Limit { ..limit, allowance }.settle(book)
+  settled.kind_at(book, Spot { column: 1, row: 1 })
 }
 
 test kind_read_as {

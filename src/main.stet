@@ -118,9 +118,7 @@ fn sections(options: Options, found: Survey, judged: Judgement?, bench: Bench) -
   claim result[1] == options.layout().draw(found.book, options.rows)
   claim result[3] == report.checks(found)
   claim result[4].starts_with(report.summary(found.book, options.columns * options.rows))
-  claim if judged is some(shown) {
-    result[5] == findings.describe(shown, found.book, options.nominal.units)
-  }
+  claim if judged is some(shown) { result[5] == findings.describe(shown, options.nominal.units) }
 
   claim every index, spot in options.route().watched {
     result[explained_at + index] == explanation_of(spot, found, judged)
@@ -135,9 +133,7 @@ fn sections(options: Options, found: Survey, judged: Judgement?, bench: Bench) -
     report.summary(found.book, options.columns * options.rows)
       + report.transfers(bench.samples_moved, bench.placements),
   ]
-  if judged is some(shown) {
-    parts.push(findings.describe(shown, found.book, layout.nominal))
-  }
+  if judged is some(shown) { parts.push(findings.describe(shown, layout.nominal)) }
 
   parts.append(options.route().watched.map(spot => explanation_of(spot, found, judged)))
   if options.truth {
