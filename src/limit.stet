@@ -92,6 +92,12 @@ pub fn Limit.settle(self, book: Logbook) -> (Limit, SetAside?) {
   var would_add = List<Kind>()
   for row in @zone.top..@zone.bottom + 1 {
     for column in @zone.left..@zone.right + 1 {
+      invariant would_add.is_empty() == every done: Spot {
+        if @zone.has(done) and (done.row < row or (done.row == row and done.column < column)) {
+          @kind_by_rule(book, done) == safe.kind_by_rule(book, done)
+        }
+      }
+
       spot = Spot { column, row }
       kind = @kind_at(book, spot)
       if kind != safe.kind_at(book, spot) { would_add.push(kind) }
