@@ -1,65 +1,13 @@
 // skingauge: surveys a made-up aircraft panel with a simulated ultrasonic probe.
 import cli
 import io
-import ./explain
-import ./findings
-import ./judgement { Judgement }
+import ./judgement
 import ./options { Options }
-import ./probe { Probe, Spot }
-import ./report
+import ./output { Sections, sections }
+import ./probe { Probe }
 import ./sim/bench { Bench }
-import ./sim/panel { Panel, Plan }
-import ./survey { Survey }
-import ./truth
-import ./units { mm }
-
-fn title(plan: Plan) -> Text {
-  skin = "{mm(plan.nominal)} mm skin under {mm(plan.paint)} mm of paint"
-  "Panel {plan.seed}: {plan.columns} x {plan.rows} spots, {skin}\n"
-}
-
-fn explanation_of(spot: Spot, found: Survey, judged: Judgement?) -> Text {
-  claim result.starts_with(explain.spot(found, spot))
-  claim if judged is none { result == explain.spot(found, spot) }
-
-  text = explain.spot(found, spot)
-  if judged is some(shown) { text + findings.standing(shown, found.book, spot) } else { text }
-}
-
-// The parts of the output, which have a blank line between them.
-fn sections(options: Options, found: Survey, judged: Judgement?, bench: Bench) -> List<Text> {
-  spec explained_at = if judged is none { 5 } else { 6 }
-  claim result.size >= explained_at + options.explain.size
-  claim result[1] == options.layout().draw(found.book, options.rows)
-  claim result[3] == report.checks(found)
-  claim result[4].starts_with(report.summary(found.book, options.columns * options.rows))
-  claim if judged is some(shown) { result[5] == findings.describe(shown, options.nominal.units) }
-
-  claim every index, spot in options.route().watched {
-    result[explained_at + index] == explanation_of(spot, found, judged)
-  }
-
-  layout = options.layout()
-  var parts: List<Text> = [
-    title(options.plan()),
-    layout.draw(found.book, options.rows),
-    layout.legend(),
-    report.checks(found),
-    report.summary(found.book, options.columns * options.rows)
-      + report.transfers(bench.samples_moved, bench.placements),
-  ]
-  if judged is some(shown) { parts.push(findings.describe(shown, layout.nominal)) }
-
-  parts.append(options.route().watched.map(spot => explanation_of(spot, found, judged)))
-  if options.truth {
-    parts.push(truth.compare(bench.panel, found.book, layout))
-    if judged is some(shown) {
-      parts.push(truth.under_limit(bench.panel, found.book, shown.limit))
-    }
-  }
-
-  parts
-}
+import ./sim/panel { Panel }
+import ./survey
 
 // Nothing else reads the slow capture memory, so the survey's limit holds for the whole program.
 claim never uses Probe except [survey.run]
@@ -75,8 +23,9 @@ fn main() -> u8 {
     last survey.run returned found and identical(shown, found)
   }
 
+  claim before Sections.in_order(shown) { last sections returned made and identical(shown, made) }
   claim before Console.print(text) {
-    last sections returned parts and text == parts.join("\n").trim_end()
+    last Sections.in_order returned parts and text == parts.join("\n").trim_end()
   }
 
   // It's judged just if there's a limit, and the judgement that's printed is of that survey.
@@ -120,7 +69,7 @@ fn main() -> u8 {
   var bench = Bench.new(Panel.generate(plan), plan.seed, options.mishap())
   found = with Probe = edit bench { survey.run(options.route()) }
   judged = options.repair_limit().map(given => judgement.judge(found.book, given))
-  Console.print(sections(options, found, judged, bench).join("\n").trim_end())
+  Console.print(sections(options, found, judged, bench).in_order().join("\n").trim_end())
 
   // The runtime only reports lost output if main returns 0. If the reader has closed its pipe, the
   // runtime ends quietly with 141, whatever main returns.
