@@ -5,10 +5,10 @@ import ./logbook { Logbook }
 import ./probe { Position, Spot }
 import ./units { Microns }
 
-pub table Verdict | word: Str | exit_code: u8 {
-  pass            | "PASS"    | 0
-  repair          | "REPAIR"  | 3
-  recheck         | "RECHECK" | 4
+pub table Verdict | word: Str {
+  pass            | "PASS"
+  repair          | "REPAIR"
+  recheck         | "RECHECK"
 }
 
 pub data ThinSpot { metal: Microns, spot: Spot }

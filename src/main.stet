@@ -1,6 +1,7 @@
 // skingauge: surveys a made-up aircraft panel with a simulated ultrasonic probe.
 import cli
 import io
+import ./ending { Ending }
 import ./judgement
 import ./options { Options }
 import ./output { Sections, sections }
@@ -12,8 +13,6 @@ import ./survey
 // Nothing else reads the slow capture memory, so the survey's limit holds for the whole program.
 claim never uses Probe except [survey.run]
 
-// Returns 101 if the report couldn't be written, 1 if a calibration or a check failed, and
-// otherwise the code of any verdict.
 fn main() -> u8 {
   claim survey.run.calls.size <= 1
   claim survey.run called or cli.read<Options> failed _
@@ -49,6 +48,7 @@ fn main() -> u8 {
 
   claim never uses Stdout except [Console.print, Stdout.flush, cli.read, cli.report]
 
+  // The codes are written out here, so that a slip in Ending's table can't change the claim too.
   claim every survey.run(_) returned found {
     result
       == if last Stdout.flush returned :failed(reason) and reason is not :closed {
@@ -71,12 +71,14 @@ fn main() -> u8 {
   judged = options.repair_limit().map(given => judgement.judge(found.book, given))
   Console.print(sections(options, found, judged, bench).in_order().join("\n").trim_end())
 
-  // The runtime only reports lost output if main returns 0. If the reader has closed its pipe, the
-  // runtime ends quietly with 141, whatever main returns.
+  // The runtime would only report lost output if main returned 0. A reader that has closed its pipe
+  // gets no message.
   if Stdout.flush() is :failed(reason) and reason is not :closed {
-    return io.report(101, "The program couldn't write its standard output.")
+    return io.report(
+      Ending.output_lost.exit_code,
+      "The program couldn't write its standard output.",
+    )
   }
 
-  if found.stop is not none or found.book.checks.any(check => not check.is_good()) { return 1 }
-  judged?.verdict.exit_code else 0
+  ending.after_report(found, judged?.verdict).exit_code
 }
