@@ -92,7 +92,8 @@ test "a spot is said to be in its own area, and not in one that surrounds it" {
   expect standing(judged, book, Spot { column, row: 3 }) == "  limit           {words}\n"
 }
 
-// What follows is a slow model of the report, from the ticket's words.
+// What follows is a slow model of the report, from the rules for a repair limit in README.md
+// and NOTES.md.
 data Cell { column: Int, row: Int, kind: Text, metal: Int }
 
 fn cell_of(column: Int, row: Int, reading: Reading?, allowance: Int) -> Cell {

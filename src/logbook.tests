@@ -1,16 +1,16 @@
-const exact = Calibration.from_steps(318_456, 1_584_278) else panic("that's aluminium")
+import ./sketch { failed, good }
 
 type Event = row | good_check | failed_check
 
-fn check_of(thin: Reading, thick: Reading) -> Check { Check { calibration: exact, thin, thick } }
+fn check_of(thin: Reading, thick: Reading) -> Check { Check { ..good, thin, thick } }
 
 fn suspects(events: [Event]) -> List<Bool> {
   var book = Logbook.new()
   for event in events {
     match event {
       :row => book.add_row([:thickness(1600)])
-      :good_check => book.add_check(check_of(:thickness(1000), :thickness(5000)))
-      :failed_check => book.add_check(check_of(:thickness(1000), :thickness(5100)))
+      :good_check => book.add_check(good)
+      :failed_check => book.add_check(failed)
     }
   }
 

@@ -3,9 +3,7 @@ import ./probe { Probe, Spot, Window, WindowStart }
 import ./sim/acoustics { Percent, Site }
 import ./sim/bench { Bench }
 import ./sim/panel { Panel }
-
-// The intervals that the steps give when sound travels at 6,320 m/s.
-const exact = Calibration.from_steps(318_456, 1_584_278) else panic("that's aluminium")
+import ./sketch { exact }
 
 type Metal = Int where 50 <= it <= 8000
 type Measurable = Int where 520 <= it <= 6200

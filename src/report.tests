@@ -1,6 +1,4 @@
-const exact = Calibration.from_steps(318_456, 1_584_278) else panic("that's aluminium")
-const good = Check { calibration: exact, thin: :thickness(1001), thick: :thickness(4998) }
-const failed = Check { ..good, thin: :unmeasured, thick: :thickness(5150) }
+import ./sketch { failed, good }
 
 // The first row is trusted, and the other two are suspect.
 fn sample_book() -> Logbook {
@@ -10,7 +8,7 @@ fn sample_book() -> Logbook {
   book.add_check(good)
   book.add_row([:thickness(900), :doubtful(:disagreeing), :unmeasured, :thickness(1600)])
   book.add_row([:unmeasured, :unmeasured, :unmeasured, :unmeasured])
-  book.add_check(failed)
+  book.add_check(Check { ..failed, thin: :unmeasured })
   book
 }
 

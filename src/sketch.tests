@@ -1,12 +1,15 @@
-// Makes logbooks for tests of the repair limit.
+// Makes calibrations, checks and logbooks for tests, with no probe.
 import ./calibration { Calibration }
 import ./limit { Limit, Zone }
 import ./logbook { Check, Logbook }
 import ./reading { Reading }
 
-const exact = Calibration.from_steps(318_456, 1_584_278) else panic("that's aluminium")
-const good = Check { calibration: exact, thin: :thickness(1000), thick: :thickness(5000) }
-const failed = Check { ..good, thick: :thickness(5150) }
+// The intervals that the steps give when sound travels at 6,320 m/s, as in the simulated aluminium.
+pub const exact = Calibration.from_steps(318_456, 1_584_278) else panic("that's aluminium")
+
+// The good check's steps are a little off, so that a test can tell a reading from the true figure.
+pub const good = Check { calibration: exact, thin: :thickness(1001), thick: :thickness(4998) }
+pub const failed = Check { ..good, thick: :thickness(5150) }
 
 pub fn add_row(edit book: Logbook, readings: [Reading], is_suspect: Bool = false) {
   book.add_check(good)
