@@ -1,13 +1,5 @@
-import ./probe { Spot }
+import ./rig { one_spot_bench, only_spot, sound_site }
 import ./sim/acoustics { Site }
-import ./sim/bench { Bench }
-import ./sim/panel { Panel }
-
-fn sound_site(site: Site, seed: u32 = 1) -> Sounding {
-  with Probe = Bench.new(Panel.uniform(1, 1, site), seed) {
-    sound(:panel(Spot { column: 1, row: 1 }))
-  }
-}
 
 fn train_at(site: Site, seed: u32 = 1) -> Train {
   :train(train) = sound_site(site, seed) else panic("this site has echoes")
@@ -44,15 +36,15 @@ test "without a back echo contact counts as poor, and very thin metal is too clo
 
 test "four short windows are moved from sound metal, and none from a dry spot" {
   for (contact, samples) in [(100, 160), (0, 0)] {
-    var bench = Bench.new(Panel.uniform(1, 1, Site { metal: 6000, contact }), 1)
-    _ = with Probe = edit bench { sound(:panel(Spot { column: 1, row: 1 })) }
+    var bench = one_spot_bench(Site { metal: 6000, contact })
+    _ = with Probe = edit bench { sound(only_spot) }
     expect bench.samples_moved == samples
   }
 }
 
 // Sounds bare metal whose first four peaks are given, so that each limit can be met exactly.
 fn sound_peaks(face: i8, surface: i8, back: i8, spacing: Int = 100, between: i8 = 0) -> Sounding {
-  with Probe = Bench.new(Panel.uniform(1, 1, Site { metal: 1580 }), 1) {
+  with Probe = one_spot_bench(Site { metal: 1580 }) {
     with Probe = ScriptedPeaks {
       script: [
         Peak { address: 64, level: face },
@@ -61,7 +53,7 @@ fn sound_peaks(face: i8, surface: i8, back: i8, spacing: Int = 100, between: i8 
         Peak { address: 79, level: between },
       ],
     } {
-      sound(:panel(Spot { column: 1, row: 1 }))
+      sound(only_spot)
     }
   }
 }

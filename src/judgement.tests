@@ -1,9 +1,8 @@
 import ./limit { Allowance }
-import ./probe { Probe }
-import ./sim/bench { Bench, Fault, Mishap }
+import ./rig { Nominal, Paint, survey_of }
+import ./sim/bench { Fault, Mishap }
 import ./sim/panel { Panel, Plan }
 import ./sketch
-import ./survey { Route }
 
 fn judged(picture: Str) -> Judgement { judge(sketch.book(picture), sketch.limit_on(picture)) }
 
@@ -62,8 +61,6 @@ test "a wider allowance can join two areas, and turn a repair into a recheck" {
   expect found.areas.size == areas and found.verdict == verdict
 }
 
-type Nominal = Int where 600 <= it <= 5000
-type Paint = Int where 0 <= it <= 200
 type FewRows = Int where 1 <= it <= 12
 
 // Each spot is judged alone, so that no other can hide a wrong verdict. The two limits are the
@@ -79,10 +76,7 @@ test "metal under the limit never passes, and no other is for repair" (
 ) {
   panel = Panel.generate(Plan { seed, columns: 4, rows: 12, nominal, paint })
   mishap = fault.map(chosen => Mishap { fault: chosen, row: fault_row })
-  found = with Probe = Bench.new(panel, seed, mishap) {
-    survey.run(Route { columns: 4, rows: 12, rows_per_check })
-  }
-
+  found = survey_of(panel, rows_per_check, seed, mishap)
   for row in 1..=12 {
     for column in 1..=4 {
       zone = Zone { left: column, top: row, right: column, bottom: row }

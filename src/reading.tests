@@ -1,20 +1,15 @@
 // These tests take readings of simulated metal, and compare them with what's really there.
-import ./probe { Probe, Spot, Window, WindowStart }
+import ./probe { Probe, Window, WindowStart }
+import ./rig { one_spot_bench, only_spot, sound_site }
 import ./sim/acoustics { Percent, Site }
-import ./sim/bench { Bench }
-import ./sim/panel { Panel }
 import ./sketch { exact }
 
 type Metal = Int where 50 <= it <= 8000
 type Measurable = Int where 520 <= it <= 6200
-type Paint = Int where 0 <= it <= 700
+type AnyPaint = Int where 0 <= it <= 700  // This goes well beyond what the probe is made for.
 type Roughness = Int where 0 <= it <= 100
 
-fn read_site(site: Site, seed: u32 = 1) -> Reading {
-  with Probe = Bench.new(Panel.uniform(1, 1, site), seed) {
-    interpret(driver.sound(:panel(Spot { column: 1, row: 1 })), exact)
-  }
-}
+fn read_site(site: Site, seed: u32 = 1) -> Reading { interpret(sound_site(site, seed), exact) }
 
 // Pits make the thickness itself uncertain, by half their height.
 fn is_honest(reading: Reading, site: Site) -> Bool {
@@ -30,7 +25,7 @@ test "smooth metal is measured to 0.01 mm under any paint" (metal: Measurable, s
 
 test "a thickness is right or isn't given" (
   metal: Metal,
-  paint: Paint,
+  paint: AnyPaint,
   roughness: Roughness,
   contact: Percent,
   seed: u32,
@@ -158,10 +153,8 @@ test "one false echo never gives a wrong thickness" {
   site = Site { metal: each(600, 1600, 5000), paint: 120 }
   for window in 1..=4 {
     for shift in -8..=8 {
-      sounding = with Probe = Bench.new(Panel.uniform(1, 1, site), 1) {
-        with Probe = FalseEcho { window, shift } {
-          driver.sound(:panel(Spot { column: 1, row: 1 }))
-        }
+      sounding = with Probe = one_spot_bench(site) {
+        with Probe = FalseEcho { window, shift } { driver.sound(only_spot) }
       }
 
       reading = interpret(sounding, exact)

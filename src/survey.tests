@@ -1,22 +1,10 @@
 import ./probe { Target }
+import ./rig { Nominal, Paint, survey_of }
 import ./sim/acoustics { Site }
 import ./sim/bench { Bench, Fault, Mishap }
 import ./sim/panel { Panel, Plan }
 
-type Nominal = Int where 600 <= it <= 5000
 type FewRows = Int where 1 <= it <= 16
-type Paint = Int where 0 <= it <= 200
-
-fn survey_of(
-  panel: Panel,
-  rows_per_check: Position,
-  seed: u32 = 1,
-  mishap: Mishap? = none,
-) -> Survey {
-  with Probe = Bench.new(panel, seed, mishap) {
-    run(Route { columns: panel.columns, rows: panel.rows, rows_per_check })
-  }
-}
 
 fn narrow_panel(rows: Position) -> Panel {
   Panel.generate(Plan { seed: 1, columns: 2, rows, nominal: 1600, paint: 120 })
