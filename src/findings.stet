@@ -12,7 +12,7 @@ pub fn describe(judged: Judgement, nominal: Microns) -> Text {
     action = area.action.verdict().word
     text.add("  {index + 1}. {action} {extent(area.bounds)}: {counts(area.kinds)}\n")
     if area.action is :repair(repair) {
-      text.add("     {worst(repair.thinnest, nominal)}{ending(repair.caveat)}\n")
+      text.add("     {worst(repair.thinnest, nominal)}{caveat_words(repair.caveat)}\n")
     }
   }
 
@@ -60,7 +60,7 @@ fn worst(thin: ThinSpot, nominal: Microns) -> Text {
   "thinnest {mm(thin.metal)} mm, {lost}% lost, at column {thin.spot.column}, row {thin.spot.row}"
 }
 
-table ending(caveat: Caveat?) -> Str {
+table caveat_words(caveat: Caveat?) -> Str {
   some(:may_be_larger)  => "; may be larger and thinner"
   some(:may_be_thinner) => "; may be thinner"
   none                  => ""
