@@ -24,11 +24,10 @@ None.
 8. I'm only told REPAIR on a trusted reading, of metal that's really under the limit.
 9. A limit, a zone or an allowance changes no reading, check or transfer.
 10. Widening the allowance never makes a spot clear or thin that wasn't, and no allowance makes an
-    exception to rule 7 or 8. So one under 0.05 mm is used only if it would make no spot in the zone thin
-    or clear that's borderline at 0.05 mm. Otherwise 0.05 mm is used, and the report's second line says so
-    and counts those spots. Its first line gives the allowance that was used, with two decimals, or three
-    if the third isn't 0.
-11. No value that I give is silently replaced by another.
+    exception to rule 7 or 8. So one under 0.05 mm is set aside for the whole zone if it would decide any
+    spot there that 0.05 mm leaves borderline. The report gives the allowance that was used, and counts
+    the spots that mine would have decided.
+11. No value that I give is silently replaced by another. A second one is refused, even if it's the same.
 12. An exit code of 0, 1, 3 or 4 means that the whole report was written, unless my reader stopped early by
     closing its pipe. A terminal that hangs up or a connection that's reset counts as a failing disk. A
     failed check or calibration gives 1 even if it's outside the zone.
@@ -36,11 +35,9 @@ None.
 ## Other rules
 
 ### The survey
-- The gauge checks after every few rows as well as at the end, and each check closes the rows before it.
+- A check always follows the last row that was read, however few rows there were since the one before.
 - After a failed check the gauge calibrates again and goes on, and the suspect rows stay suspect. If it
   can't calibrate, it stops, and the other rows aren't scanned.
-- Two echo intervals agree within 3 ns, which is about 0.01 mm of aluminium. A check is good if both
-  steps read within 0.02 mm.
 - Where sound takes as long in the paint as in deeply pitted metal, the paint's ring falls on the next
   echo. Such a spot still gets a thickness. The worst error seen there is 0.038 mm, against 0.026 mm
   with no paint.
@@ -52,7 +49,6 @@ None.
   shaded as 5-10% lost.
 - Of three intervals, the first two that agree are averaged, and the other is ignored.
 - An unmeasured spot in a suspect row stays unmeasured. Every other spot there counts as suspect.
-- The thinnest reading in the summary is taken only from trusted spots.
 - A calibration is refused unless it gives about 5,900 to 6,800 m/s, and a zero within 20 ns.
 - A check also fails if a step gives no thickness. Each new calibration is checked at once, and the
   survey stops if that check fails.
@@ -61,11 +57,11 @@ None.
   0.08% a row for 50 rows. Both make metal read too thick.
 
 ### The repair limit
-- `--limit` has up to three decimals, and is above 0 and below the nominal. `--zone` needs it, includes
-  its ends, and can't be reversed or off the panel.
+- `--limit` and `--allow` are above 0 and have up to three decimals, and the limit is below the nominal.
+  The report gives the limit with three decimals, and an allowance with two, or three if the third isn't 0.
+- `--allow` and `--zone` need `--limit`. A zone includes its ends, and can't be reversed or off the panel.
 - Every spot in a suspect or unscanned row is unchecked, even an unmeasured one. In the other rows, a
-  reading before rounding is thin if it's more than the allowance under the limit, clear if it's at least
-  the allowance over it, and otherwise borderline. Doubtful and unmeasured spots are as on the map.
+  thickness is judged before it's rounded, and doubtful and unmeasured spots are as on the map.
 - Thin, borderline, doubtful and unmeasured spots that touch by a side or a corner, within the zone, form
   an area. It's REPAIR if it has a thin spot, and otherwise RECHECK.
 - REPAIR areas come first, by their thinnest reading before rounding. A tie, within an area or between
@@ -76,6 +72,5 @@ None.
   area "may be larger and thinner" if it reaches the zone's edge or touches an unchecked row. Otherwise
   it "may be thinner" if it has a doubtful or unmeasured spot.
 - Each unbroken run of the zone's unchecked rows gets one RESCAN line, top first.
-- The verdict is REPAIR if any spot in the zone is thin, PASS if all are clear, and otherwise RECHECK.
 - With a limit, each `--explain` ends with the spot's kind and any area, or "outside the zone". `--truth`
   ends with the counts by kind of the zone's spots whose real metal is under the limit, or "none".
